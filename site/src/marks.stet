@@ -1,0 +1,54 @@
+// Turns amounts into the sizes of marks. Every chart takes its proportions from here.
+import ./ledger { Amount, max_amount }
+
+// A stretch along a chart's axis, or round a pie, in the accounts' own units.
+pub data Span { from: Int, to: Int }
+
+pub fn Span.length(self) -> Int { @to - @from }
+
+pub fn bar(amount: Amount) -> Span {
+  claim result.from == 0 and result.to == amount
+
+  Span { from: 0, to: amount }
+}
+
+// Lays amounts end to end, as the parts of a stacked bar or the slices of a pie.
+pub fn stack(amounts: [Amount]) -> List<Span> {
+  claim result.size == amounts.size
+  claim every at in 0..result.size { result[at].to - result[at].from == amounts[at] }
+  claim if result.size > 0 { result[0].from == 0 }
+  claim every at in 1..result.size { result[at].from == result[at - 1].to }
+
+  var spans = List<Span>(), reached = 0
+  for amount in amounts {
+    spans.push(Span { from: reached, to: reached + amount })
+    reached += amount
+  }
+
+  spans
+}
+
+// The radius of a balloon that stands for `max_amount`. It's large so that rounding can't be seen.
+pub const full_radius = 10_000
+
+pub fn balloon_radius(amount: Amount) -> Int {
+  // Its area is to a full balloon's as its amount is to the greatest, with the radius rounded down.
+  claim result >= 0
+  claim result * result * max_amount <= full_radius * full_radius * amount
+  claim (result + 1) * (result + 1) * max_amount > full_radius * full_radius * amount
+
+  (full_radius * full_radius / max_amount * amount).isqrt()
+}
+
+// A color in CIELAB, where equal steps are meant to look equal.
+pub data Shade { lightness: F64, green_to_red: F64, blue_to_yellow: F64 }
+
+// Zero is white, and an amount lies that far along the straight line from white to dark blue.
+pub fn shade(amount: Amount) -> Shade {
+  share = F64(amount) / F64(max_amount)
+  Shade {
+    lightness: 100.0 - 85.0 * share,
+    green_to_red: 4.0 * share,
+    blue_to_yellow: -28.0 * share,
+  }
+}
