@@ -1,0 +1,59 @@
+fn after_guessing(count: Int) -> Game {
+  var game = Game(5)
+  for position in 0..count {
+    game.play()
+    game.answer(position, position)
+  }
+
+  game
+}
+
+test "play stops after each set, and for good after the third" {
+  expect after_guessing(29).asking() == 29
+  var game = after_guessing(30)
+  expect game.asking() is none
+  game.play()
+  expect game.asking() == 30
+
+  game = after_guessing(90)
+  game.play()
+  expect game.asking() is none and not game.has_more()
+}
+
+test "a guess that's sent twice counts once" {
+  var game = after_guessing(2)
+  game.answer(1, 77)
+  expect game.guesses == [0, 1]
+}
+
+test "a guess can be taken back, unless its set is finished" {
+  var game = after_guessing(31)
+  expect game.take_back() == 30
+  expect game.take_back() is none
+  expect game.guesses.size == 30
+}
+
+test "part of a set isn't scored" {
+  expect after_guessing(29).answers().is_empty()
+  expect after_guessing(75).answers().map(it => it.guess) == List.filled_by(60, at => at)
+}
+
+test "a saved game that couldn't have been played isn't read" {
+  expect json.try_decode<Game>(json.encode(after_guessing(3))) == after_guessing(3)
+  expect json.try_decode<Game>(`{"seed":1,"guesses":[101],"is_playing":true}`) is none
+  overrun = json.encode(after_guessing(90)).replace("false", "true")
+  expect json.try_decode<Game>(overrun) is none
+}
+
+test "a guess is a whole number from 0 to 100" {
+  for typed in ["42", " 42 ", "42%", "42 % ", "042"] { expect parse_guess(typed) == 42 }
+  expect parse_guess("0") == 0 and parse_guess("100") == 100
+  for typed in ["", "%", "101", "-1", "4.5", "half", "4 2"] { expect parse_guess(typed) is none }
+}
+
+// If this fails, games that people have saved would be scored against other charts.
+test "a seed gives the charts that it always has" {
+  game = Game(7)
+  expect List.filled_by(5, at => game.question_at(at).ratio) == [19, 79, 54, 37, 79]
+  expect game.ledger_for(0, game.question_at(0)).amounts == [510, 190, 710, 700, 420, 1000]
+}
