@@ -1,0 +1,30 @@
+// Each pair is an error and its scatter. They go to the forms in their usual order.
+fn places(pairs: [(Int, Int)]) -> List<(Form, Int)> {
+  scores = List.filled_by(pairs.size, at => Score {
+    form: Form.all[at],
+    error: pairs[at].0,
+    scatter: pairs[at].1,
+  })
+
+  rank(scores).map(standing => (standing.score.form, standing.place))
+}
+
+test "clear gaps give each form its own place, with the least error first" {
+  expect places([(90, 5), (10, 5), (50, 5)]) == [(:stacked, 1), (:slices, 2), (:aligned, 3)]
+}
+
+test "a gap that only equals the scatter is a tie" {
+  expect places([(10, 4), (20, 6)]) == [(:aligned, 1), (:stacked, 1)]
+  expect places([(10, 4), (21, 6)]) == [(:aligned, 1), (:stacked, 2)]
+  expect places([(0, 0), (0, 0)]) == [(:aligned, 1), (:stacked, 1)]
+}
+
+test "a chain of close calls shares one place, and the next place skips past them" {
+  expect places([(10, 6), (20, 6), (30, 6), (90, 6)]).map(it => it.1) == [1, 1, 1, 4]
+}
+
+test "a widely scattered form ties with one that isn't next to it" {
+  expect places([(10, 1), (30, 1), (50, 45)]).map(it => it.1) == [1, 1, 1]
+}
+
+expect rank([]) == []
