@@ -6,6 +6,8 @@ pub data Span { from: Int, to: Int }
 
 pub fn Span.length(self) -> Int { @to - @from }
 
+pub fn Span.middle(self) -> F64 { F64(@from + @to) / 2.0 }
+
 pub fn bar(amount: Amount) -> Span {
   claim result.from == 0 and result.to == amount
 

@@ -1,0 +1,30 @@
+/* A chart's color goes by its topic and never by its form, so that color favors no form. */
+.chart { --hue: #dd4436; display: block; width: 100%; height: auto; font-size: 17px; user-select: none }
+.topic-months { --hue: #12897f }
+.topic-losses { --hue: #7c4dcc }
+.topic-animals { --hue: #d9700f }
+.topic-costs { --hue: #2470d0 }
+.topic-pitches { --hue: #d13c86 }
+
+.chart text { dominant-baseline: central; fill: var(--muted-foreground) }
+.chart .name.marked { fill: var(--foreground); font-weight: 700 }
+.chart .tag rect { fill: white; stroke: var(--foreground); stroke-width: 1.5 }
+.chart .tag text { fill: var(--foreground); font-weight: 700 }
+.chart .tag.smaller rect { fill: var(--sun) }
+
+/* A shade brings its own fill. */
+.mark:not([fill]) { fill: #e6e1d8 }
+.mark.marked:not([fill]) { fill: var(--hue) }
+
+/* Marks that touch are told apart by tone, since a line between them would eat into their sizes. */
+.joined:not(.marked):nth-child(even of .mark) { fill: #d3ccbf }
+
+.zero-line { stroke: var(--foreground); stroke-width: 1.5 }
+.string { fill: none; stroke: #b3ab9e; stroke-width: 1.2 }
+.shine { fill: none; stroke: white; stroke-width: 0.09; stroke-linecap: round; opacity: 0.55 }
+.ring { fill: none; stroke: var(--hue); stroke-width: 3 }
+.key rect { stroke: #b3ab9e }
+
+@media (width < 36rem) {
+  .chart { font-size: 20px }
+}

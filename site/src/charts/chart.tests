@@ -1,0 +1,41 @@
+import test_tabs { css, open_tab }
+import ../ruler { number, percentages, sizes }
+
+with test_tabs
+
+// The first screen draws the amounts 620, 400, 760, 480, 1000 and 700 in every form.
+
+test "every form draws the same amounts in the same proportions" {
+  form = each(Form.all)
+  tab = open_tab("/")
+  chart = ".form-{form.name}"
+  expect percentages(sizes(tab, chart, ".mark")) == [62, 40, 76, 48, 100, 70]
+  expect percentages(sizes(tab, chart, ".mark.marked")) == [40, 100]
+  expect tab.texts(css("{chart} .name.marked")) == ["Tue", "Fri"]
+  expect tab.texts(css("{chart} .tag")) == ["40%", "100%"]
+}
+
+test "aligned bars stand on the zero line" {
+  tab = open_tab("/")
+  zero = number(tab, ".form-aligned .zero-line", "y1")
+  for nth in 1..=6 {
+    bar = ".form-aligned :nth-child({nth} of .mark)"
+    expect (number(tab, bar, "y") + number(tab, bar, "height")).is_near(zero, 0.001)
+  }
+}
+
+test "each stack rises from the zero line with no gap or overlap" {
+  first = each(1, 4)
+  tab = open_tab("/")
+  var below = number(tab, ".form-stacked .zero-line", "y1")
+  for nth in first..first + 3 {
+    part = ".form-stacked :nth-child({nth} of .mark)"
+    expect (number(tab, part, "y") + number(tab, part, "height")).is_near(below, 0.001)
+    below = number(tab, part, "y")
+  }
+}
+
+test "in a real browser, a balloon for 40% covers 40% of the area" {
+  boxes = open_tab("/").bounding_boxes(css(".form-balloons .mark.marked"))
+  expect percentages(boxes.map(box => box.width * box.height)) == [40, 100]
+}

@@ -1,0 +1,47 @@
+// Measures the charts from their SVG alone, without asking the code that drew them.
+import test_tabs { BrowserTab, css }
+
+pub fn number(tab: BrowserTab, selector: Str, attribute: Str) -> F64 {
+  numbers(tab, selector, attribute)[0]
+}
+
+pub fn numbers(tab: BrowserTab, selector: Str, attribute: Str) -> List<F64> {
+  text = tab.attribute(css(selector), attribute) else panic("{selector} has no {attribute}")
+  spaced = text.replace("(", " ").replace(")", " ")
+  spaced.words().list().filter_map(word => word.to_float())
+}
+
+pub fn form_of(tab: BrowserTab, chart: Str) -> Text {
+  classes = tab.attribute(css(chart), "class") else panic("there's no chart")
+  classes.words().list().filter_map(word => word.strip_prefix("form-"))[0]
+}
+
+// The size of each mark that the selector picks, by whatever its form uses to show an amount.
+pub fn sizes(tab: BrowserTab, chart: Str, marks: Str) -> List<F64> {
+  form = form_of(tab, chart)
+  List.filled_by(tab.count(css("{chart} {marks}")), at => {
+    mark = "{chart} :nth-child({at + 1} of {marks})"
+    match form {
+      "slices" => slice_angle(numbers(tab, mark, "d"))
+      "balloons" => numbers(tab, mark, "transform")[2].powi(2)
+      "shades" => 100.0 - number(tab, mark, "fill")
+      else => number(tab, mark, "height")
+    }
+  })
+}
+
+// A slice's path is "M 0 0 L x y A r r 0 long_way 1 x y Z".
+fn slice_angle(path: [F64]) -> F64 {
+  (path[10].atan2(path[9]) - path[3].atan2(path[2])).to_degrees().floor_mod(360.0)
+}
+
+// Each size as a whole percentage of the greatest.
+pub fn percentages(sizes: [F64]) -> List<Int> {
+  greatest = sizes.max() else panic("nothing is drawn")
+  sizes.map(size => (100.0 * size / greatest).round().to_int_clamped())
+}
+
+// What percentage the smaller marked value is of the larger, as they're drawn.
+pub fn marked_ratio(tab: BrowserTab, chart: Str) -> Int {
+  percentages(sizes(tab, chart, ".mark.marked")).min() else panic("nothing is marked")
+}
