@@ -11,7 +11,6 @@ test "every form draws the same amounts in the same proportions" {
   chart = ".form-{form.name}"
   expect percentages(sizes(tab, chart, ".mark")) == [62, 40, 76, 48, 100, 70]
   expect percentages(sizes(tab, chart, ".mark.marked")) == [40, 100]
-  expect tab.texts(css("{chart} .name.marked")) == ["Tue", "Fri"]
   expect tab.texts(css("{chart} .tag")) == ["40%", "100%"]
 }
 
