@@ -7,6 +7,7 @@
 .topic-pitches { --hue: #d13c86 }
 
 .chart text { dominant-baseline: central; fill: var(--muted-foreground) }
+.form-slices .name { fill: #4a443b }
 .chart .name.marked { fill: var(--foreground); font-weight: 700 }
 .chart .tag rect { fill: white; stroke: var(--foreground); stroke-width: 1.5 }
 .chart .tag text { fill: var(--foreground); font-weight: 700 }

@@ -13,10 +13,12 @@
 }
 
 body { background: var(--cream) }
+p { margin: 0 }
 h1, h2, h3 { font-family: var(--font-heading); text-wrap: balance }
 
 /* The stripes along the top are the awning of the balloon cart. */
 .page {
+  --ring: #2470d0;
   min-height: 100dvh;
   padding: 2.25rem clamp(0.75rem, 3vw, 2rem) 3rem;
   background:

@@ -1,6 +1,14 @@
+import ./screens/quiz { Quiz }
 import ./screens/welcome { Welcome }
+import ./session
 
 view Page() {
   // The page is always light, since shades are judged against white.
-  <div class="page light"><Welcome/></div>
+  <div class="page light">
+    if session.current.asking() is some(position) {
+      <Quiz position={position}/>
+    } else {
+      <Welcome/>
+    }
+  </div>
 }

@@ -1,8 +1,10 @@
 import ../charts/balloons { Balloon }
 import ../charts/chart { Chart }
 import ../charts/picture { Picture }
+import ../deck { set_size }
 import ../forms { Form }
 import ../ledger { Ledger }
+import ../session
 
 const sample = Picture {
   ledger: Ledger { topic: :days, amounts: [620, 400, 760, 480, 1000, 700], smaller: 1, larger: 4 },
@@ -17,6 +19,7 @@ pub view Welcome() {
         <p class="lead">
           "Odile sells balloons, and she can’t stop charting her accounts. Each chart marks two values, and you guess what percentage the smaller is of the larger. Then you find out which charts you can trust your eyes with."
         </p>
+        <Invitation/>
       </div>
       <Bunch/>
     </header>
@@ -35,6 +38,23 @@ pub view Welcome() {
       </ul>
     </section>
   </main>
+}
+
+view Invitation() {
+  live answered = session.current.guesses.size
+
+  <div class="row">
+    <button class="primary large" autofocus on.click={session.play()}>
+      if @answered == 0 { "Test my eyes" } else { "Carry on" }
+    </button>
+    <p class="muted">
+      if @answered == 0 {
+        "{set_size} charts, about three minutes"
+      } else {
+        "{@answered} of {set_size} answered"
+      }
+    </p>
+  </div>
 }
 
 // Each is a balloon's x, y and radius, from the back of the bunch to the front.

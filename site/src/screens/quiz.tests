@@ -1,0 +1,118 @@
+import test_tabs { css, open_blank_tab, open_tab }
+import ../player { guess, start, text_of }
+import ../ruler
+
+with test_tabs
+
+test "as they're drawn, all five forms ask about the same six ratios" {
+  tab = start()
+  var drawn = Map<Text, List<Int>>()
+  for _ in 0..30 {
+    drawn.get_or_insert(ruler.form_of(tab, ".chart"), []).push(ruler.marked_ratio(tab, ".chart"))
+    guess(tab, 50)
+  }
+
+  ratios = drawn.values()[0].sorted()
+  expect drawn.size == 5 and Set.of(ratios).size == 6
+  for _, asked in drawn { expect asked.sorted() == ratios }
+}
+
+test "the question names the two marked values, and the smaller has the question mark" {
+  tab = start()
+  for _ in 0..10 {
+    names = tab.texts(css(".name.marked"))
+    sizes = ruler.sizes(tab, ".chart", ".mark.marked")
+    (smaller, larger) = if sizes[0] < sizes[1] { (0, 1) } else { (1, 0) }
+    expect text_of(tab, "h1") == "If {names[larger]} is 100%, what is {names[smaller]}?"
+    expect tab.texts(css(".tag"))[smaller] == "?" and tab.texts(css(".tag"))[larger] == "100%"
+    guess(tab, 50)
+  }
+}
+
+test "the slider, the field and the chart's tag agree, and start empty for each chart" {
+  tab = start()
+  tab.type("Slide to your guess", "37")
+  expect tab.value("Your guess") == "37" and text_of(tab, ".tag.smaller") == "37%"
+  tab.type("Your guess", "64%")
+  expect tab.value("Slide to your guess") == "64"
+  tab.click("Next")
+  expect tab.is_visible("Chart 2 of 30") and tab.count(css(".answered")) == 1
+  expect tab.value("Your guess") == "" and tab.value("Slide to your guess") == "0"
+  expect tab.is_focused("Your guess")
+}
+
+test "an empty or mistyped guess isn't taken" {
+  tab = start()
+  advice = "Use a whole number from 0 to 100."
+  tab.press("enter")
+  expect tab.is_disabled("Next") and not tab.is_visible(advice)
+  tab.type("Your guess", each("140", "0.4", "half"))
+  tab.press("enter")
+  expect tab.is_visible(advice) and tab.is_visible("Chart 1 of 30")
+}
+
+test "a double click on Next answers one chart" {
+  tab = start()
+  tab.type("Your guess", "40")
+  tab.double_click("Next")
+  expect tab.is_visible("Chart 2 of 30")
+}
+
+test "Back brings back the same chart, with its guess" {
+  tab = start()
+  expect tab.is_disabled("Back")
+  before = ruler.sizes(tab, ".chart", ".mark")
+  guess(tab, 41)
+  tab.type("Your guess", "9")
+  tab.click("Back")
+  expect tab.is_visible("Chart 1 of 30") and tab.value("Your guess") == "41"
+  expect ruler.sizes(tab, ".chart", ".mark") == before
+}
+
+test "a pause and a reload both keep the player's place" {
+  tab = start()
+  guess(tab, 10)
+  guess(tab, 20)
+  before = ruler.sizes(tab, ".chart", ".mark")
+  tab.reload()
+  tab.click("Pause")
+  expect tab.is_visible("2 of 30 answered")
+  tab.click("Carry on")
+  expect tab.is_visible("Chart 3 of 30") and ruler.sizes(tab, ".chart", ".mark") == before
+}
+
+test "a guess that's half made in one tab is dropped when another tab moves on" {
+  first = start()
+  second = open_tab("/")
+  second.type("Your guess", "77")
+  guess(first, 10)
+  expect second.is_visible("Chart 2 of 30") and second.value("Your guess") == ""
+}
+
+test "a guess doesn't land on a game that another tab has just started" {
+  tab = start()
+  other_game = `{"seed":1,"guesses":[],"is_playing":true}`
+  tab.store(:local, "game", other_game, is_heard: false)
+  guess(tab, 10)
+  expect tab.is_visible("Chart 1 of 30")
+}
+
+test "the game can be played when nothing can be saved" {
+  tab = open_tab("/")
+  tab.set_storage_full(true)
+  tab.click("Test my eyes")
+  guess(tab, 10)
+  guess(tab, 20)
+  expect tab.is_visible("Chart 3 of 30")
+}
+
+test "on a touch screen, the field doesn't take the focus" {
+  tab = open_blank_tab()
+  tab.add_touch_screen()
+  tab.visit("/")
+  tab.tap("Test my eyes")
+  expect not tab.is_focused("Your guess")
+  tab.type("Slide to your guess", "30")
+  tab.tap("Next")
+  expect tab.is_visible("Chart 2 of 30") and not tab.is_focused("Your guess")
+}
