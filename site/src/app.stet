@@ -1,4 +1,5 @@
 import ./screens/quiz { Quiz }
+import ./screens/results { Results }
 import ./screens/welcome { Welcome }
 import ./session
 
@@ -7,6 +8,8 @@ view Page() {
   <div class="page light">
     if session.current.asking() is some(position) {
       <Quiz position={position}/>
+    } else if session.current.finished_sets() > 0 {
+      <Results/>
     } else {
       <Welcome/>
     }

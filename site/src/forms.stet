@@ -7,6 +7,8 @@ pub table Form | title: Str     | cue: Str                        | hint: Str {
   shades       | "Shades"       | "darkness"                      | "Compare how dark they are. White is zero."
 }
 
+pub fn Form.in_prose(self) -> Text { @title.lower_ascii() }
+
 pub const form_count = 5
 
 claim Form.all.size == form_count

@@ -1,5 +1,6 @@
 // Plays the page as a person would.
 import test_tabs { BrowserTab, css, open_tab }
+import ./ruler
 
 pub fn start() -> BrowserTab {
   tab = open_tab("/")
@@ -13,3 +14,34 @@ pub fn guess(tab: BrowserTab, percent: Int) {
 }
 
 pub fn text_of(tab: BrowserTab, selector: Str) -> Text { tab.texts(css(selector)).join(" | ") }
+
+// Answers a set. `eye` is given the name of each chart's form, and the ratio that's drawn in it.
+pub fn play_set(tab: BrowserTab, eye: fn(Str, Int) -> Int) {
+  for _ in 0..30 {
+    guess(tab, eye(ruler.form_of(tab, ".chart"), ruler.marked_ratio(tab, ".chart")))
+  }
+}
+
+// Starts the game whose first set has the ratios 19, 37, 38, 54, 79 and 87.
+pub fn start_known_game() -> BrowserTab {
+  tab = open_tab("/")
+  tab.store(:local, "game", `{"seed":7,"guesses":[],"is_playing":true}`)
+  tab
+}
+
+// This player compares balloons by their widths, and has a smaller fault with each other form.
+pub fn flawed_eye(form: Str, ratio: Int) -> Int {
+  match form {
+    "aligned" => if ratio < 50 { ratio + 2 } else { ratio }
+    "stacked" => if ratio < 50 { ratio - 6 } else { ratio - 2 }
+    "slices" => if ratio < 50 { ratio - 3 } else { ratio + 7 }
+    "balloons" => (10.0 * F64(ratio).sqrt()).round().to_int_clamped()
+    else => ratio - 10
+  }
+}
+
+pub fn finish_known_game() -> BrowserTab {
+  tab = start_known_game()
+  play_set(tab, flawed_eye)
+  tab
+}

@@ -1,0 +1,88 @@
+// The ranking, with a bar for each form's error and a whisker for its scatter.
+import icons { Icon }
+import ../forms { Form }
+import ../ranking { Standing }
+import ../score { Score }
+import ../verdict { tenths }
+
+const axis_steps = 5
+
+pub view League(standings: List<Standing>) {
+  // The axis ends at a multiple of five points, so that each tick is a whole number.
+  live furthest = standings.map(it => it.score.error + it.score.scatter).max() else 0
+  live axis_end = max(@furthest.ceil_div(10 * axis_steps), 1) * 10 * axis_steps
+
+  <section class="paper" aria-labelledby="league">
+    <h2 id="league">"Your ranking, best first"</h2>
+    <ol>
+      for at, standing in standings key standing.score.form {
+        <li class.starts-place={standing.place == at + 1}>
+          <span class="place">{verdict.place(standings, standing)}</span>
+          <div class="form">
+            <h3><FormIcon form={standing.score.form}/>{standing.score.form.title}</h3>
+            if verdict.comparison(standings, standing) is some(words) { <p>{words}</p> }
+          </div>
+          <ErrorBar score={standing.score} axis_end={@axis_end}/>
+          <p class="error">
+            <b>{tenths(standing.score.error)}</b>
+            " ± {tenths(standing.score.scatter)}"
+          </p>
+        </li>
+      }
+    </ol>
+    <Axis end={@axis_end}/>
+    <p class="footnote">
+      "Each bar is your average miss, in percentage points. Its whisker is the scatter in your answers: how far that average could easily move on another try. A dashed line is drawn only where every whisker above it is clear of every whisker below. Otherwise the forms share a place."
+    </p>
+  </section>
+}
+
+view ErrorBar(score: Score, axis_end: Int) {
+  (low, high) = (max(score.error - score.scatter, 0), score.error + score.scatter)
+
+  <svg class="plot" height="40" aria-hidden="true">
+    for step in 0..=axis_steps {
+      x = percent(step, axis_steps)
+      <line class="grid" x1="{x}%" x2="{x}%" y2="40"/>
+    }
+    <rect class="miss" y="8" height="24" width="{percent(score.error, axis_end)}%"/>
+    <line
+      class="whisker"
+      x1="{percent(low, axis_end)}%"
+      x2="{percent(high, axis_end)}%"
+      y1="20"
+      y2="20"
+    />
+    for i, end in [low, high] key i {
+      <line
+        class="cap"
+        x1="{percent(end, axis_end)}%"
+        x2="{percent(end, axis_end)}%"
+        y1="14"
+        y2="26"
+      />
+    }
+  </svg>
+}
+
+view Axis(end: Int) {
+  <div class="axis" aria-hidden="true">
+    <svg class="plot" height="18">
+      for step in 0..=axis_steps {
+        <text x="{percent(step, axis_steps)}%" y="12">"{end * step / axis_steps / 10}"</text>
+      }
+    </svg>
+  </div>
+}
+
+fn percent(part: Int, whole: Int) -> F64 { 100.0 * F64(part) / F64(whole) }
+
+pub view FormIcon(form: Form) {
+  match form {
+    :aligned => <Icon name={icons.chart_no_axes_column}/>
+    :stacked => <Icon name={icons.chart_column_stacked}/>
+    :slices => <Icon name={icons.chart_pie}/>
+    :balloons => <Icon name={icons.balloon}/>
+    :shades => <Icon name={icons.contrast}/>
+  }
+}

@@ -1,0 +1,40 @@
+import test_tabs { css }
+import ../player { finish_known_game, play_set, start, text_of }
+
+with test_tabs
+
+test "a player who measures every drawing makes no error at all" {
+  tab = start()
+  play_set(tab, (_, ratio) => ratio)
+  expect text_of(tab, "h1") == "Nothing fools you."
+  expect tab.texts(css(".error")) == List.filled(5, "0.0 ± 0.0")
+  expect tab.texts(css(".place")) == List.filled(5, "=1")
+}
+
+// With balloons she misses by 25, 24, 24, 19, 10 and 6. That's a mean of 18 and a variance of 66,
+// so the standard error is the root of 11.
+test "the ranking has the figures that were worked out by hand" {
+  tab = finish_known_game()
+  expect text_of(tab, "h1") == "Balloons fool you most."
+  expect text_of(tab, ".lead")
+    == "You missed by 18.0 points on average with balloons, and by 1.0 with aligned bars."
+  expect text_of(tab, "li h3") == "Aligned bars | Stacked bars | Pie slices | Shades | Balloons"
+  expect text_of(tab, ".place") == "1 | =2 | =2 | 4 | 5"
+  expect text_of(tab, ".error") == "1.0 ± 0.5 | 4.0 ± 0.9 | 5.0 ± 0.9 | 10.0 ± 0.0 | 18.0 ± 3.4"
+  expect text_of(tab, ".starts-place .place") == "1 | =2 | 4 | 5"
+  expect tab.texts(css(".form p")) == [
+    "Clearly ahead of all the rest",
+    "Clearly ahead of shades and balloons",
+    "Clearly ahead of shades and balloons",
+    "Clearly ahead of balloons",
+  ]
+}
+
+test "the ranking's own bars start from zero, and are drawn to its axis" {
+  tab = finish_known_game()
+  expect text_of(tab, ".axis text") == "0 | 5 | 10 | 15 | 20 | 25"
+  expect tab.attribute(css("li:last-child .miss"), "x") is none
+  expect tab.attribute(css("li:last-child .miss"), "width") == "72%"
+  expect tab.attribute(css("li:last-child .whisker"), "x1") == "58.4%"
+  expect tab.attribute(css("li:last-child .whisker"), "x2") == "85.6%"
+}
