@@ -1,0 +1,64 @@
+// Models how the player sees a form, by Stevens's power law: a value that's a share `s` of the
+// largest looks like `s` to some power. A power below 1 swells small values, and one above 1
+// shrinks them.
+import ./game { Answer }
+import ./ledger { Amount, Ledger }
+
+// Powers from 0.2 to 4 are tried, a hundredth at a time.
+const least_hundredths = 20
+const most_hundredths = 400
+
+// A bend is only called steady if it accounts for at least this share of the squared misses.
+const steady_share = 0.4
+
+pub type Lean = exact | unsteady | swells | shrinks
+
+pub data Eye { power: F64, lean: Lean }
+
+// Finds the power whose curve passes closest to these guesses, by least squares.
+pub fn fit(answers: [Answer]) -> Eye {
+  var power = 1.0
+  for hundredths in least_hundredths..=most_hundredths {
+    tried = F64(hundredths) / 100.0
+    if misfit(answers, tried) < misfit(answers, power) { power = tried }
+  }
+
+  Eye { power, lean: lean(answers, power) }
+}
+
+fn lean(answers: [Answer], power: F64) -> Lean {
+  if answers.all(answer => answer.miss() == 0) { return :exact }
+  if misfit(answers, power) > (1.0 - steady_share) * misfit(answers, 1.0) { return :unsteady }
+  if power < 1.0 { :swells } else { :shrinks }
+}
+
+fn misfit(answers: [Answer], power: F64) -> F64 {
+  answers.sum(answer => (bend(F64(answer.question.ratio), power) - F64(answer.guess)).powi(2))
+}
+
+fn bend(percent: F64, power: F64) -> F64 { 100.0 * (percent / 100.0).pow(power) }
+
+// What a true percentage looks like.
+pub fn Eye.sees(self, percent: Int) -> F64 { bend(F64(percent), @power) }
+
+pub fn Eye.sees_whole(self, percent: Int) -> Int { @sees(percent).round().to_int_clamped(0, 100) }
+
+// The accounts as they look. The larger marked value is the yardstick, so it stays as it is.
+pub fn Eye.redraw(self, ledger: Ledger) -> Ledger {
+  yardstick = ledger.amounts[ledger.larger]
+  var seen = copy ledger
+  for edit amount in seen.amounts {
+    percent = @sees_whole(100 * amount / yardstick)
+    amount = Amount(percent * yardstick / 100)
+  }
+
+  seen
+}
+
+// The answer whose ratio this eye bends furthest, which makes the plainest example.
+pub fn Eye.best_example(self, answers: [Answer]) -> Answer? {
+  answers.max_by(answer => {
+    ratio = answer.question.ratio
+    ((@sees_whole(ratio) - ratio).abs(), answer.miss().abs())
+  })
+}

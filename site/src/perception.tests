@@ -1,0 +1,46 @@
+import random
+import ./deck { Ratio }
+import ./game { Guess }
+import ./helpers { answers_for }
+
+fn eye_for(pairs: [(Int, Int)]) -> Eye { fit(answers_for(:balloons, pairs)) }
+
+test "comparing widths in place of areas is a power of one half" {
+  expect eye_for([(16, 40), (25, 50), (49, 70), (81, 90)]) == Eye { power: 0.5, lean: :swells }
+}
+
+test "guessing the square of each ratio is a power of two" {
+  expect eye_for([(20, 4), (50, 25), (70, 49), (90, 81)]) == Eye { power: 2.0, lean: :shrinks }
+}
+
+test "misses that go both ways are no steady lean, and no misses are no bend at all" {
+  expect eye_for([(20, 28), (30, 22), (60, 69), (70, 62)]).lean == :unsteady
+  expect eye_for([(20, 20), (60, 60)]) == Eye { power: 1.0, lean: :exact }
+}
+
+test "always guessing 0 or 100 gives the furthest bend each way" {
+  expect eye_for([(20, 0), (60, 0)]) == Eye { power: 4.0, lean: :shrinks }
+  expect eye_for([(20, 100), (60, 100)]) == Eye { power: 0.2, lean: :swells }
+}
+
+test "a redrawing bends every amount, and leaves the yardstick" {
+  ledger = Ledger { topic: :days, amounts: [288, 200, 512, 392, 800, 648], smaller: 1, larger: 4 }
+  expect Eye { power: 0.5, lean: :swells }.redraw(ledger).amounts == [480, 400, 640, 560, 800, 720]
+  expect Eye { power: 1.0, lean: :exact }.redraw(ledger) == ledger
+}
+
+test "whatever was guessed, a redrawing shows the ratio that the eye sees" (
+  pairs: [(Ratio, Guess); 6],
+  seed: u32,
+  ratio: Ratio,
+) {
+  eye = eye_for(pairs.map(((asked, guess)) => (Int(asked), Int(guess))))
+  var rng = random.new(seed)
+  seen = eye.redraw(ledger.make_up(ratio, edit rng))
+  expect 100 * seen.amounts[seen.smaller] == eye.sees_whole(ratio) * seen.amounts[seen.larger]
+}
+
+test "the example is the ratio that's bent furthest" {
+  answers = answers_for(:balloons, [(81, 20), (25, 50), (49, 70)])
+  expect Eye { power: 0.5, lean: :swells }.best_example(answers)?.question.ratio == 25
+}
