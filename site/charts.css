@@ -20,6 +20,13 @@
 /* Marks that touch are told apart by tone, since a line between them would eat into their sizes. */
 .joined:not(.marked):nth-child(even of .mark) { fill: #d3ccbf }
 
+.outline { stroke: var(--foreground); stroke-width: 2; stroke-dasharray: 5 4; vector-effect: non-scaling-stroke }
+.outline:not([fill]) { fill: none }
+.form-shades .outline { stroke: var(--sun) }
+
+/* A redrawn part may be too thin for its name, which the chart beside it has anyway. */
+.redrawn:is(.form-stacked, .form-slices) .name:not(.marked) { display: none }
+
 .zero-line { stroke: var(--foreground); stroke-width: 1.5 }
 .string { fill: none; stroke: #b3ab9e; stroke-width: 1.2 }
 .shine { fill: none; stroke: white; stroke-width: 0.09; stroke-linecap: round; opacity: 0.55 }

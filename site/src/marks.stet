@@ -8,6 +8,8 @@ pub fn Span.length(self) -> Int { @to - @from }
 
 pub fn Span.middle(self) -> F64 { F64(@from + @to) / 2.0 }
 
+pub fn Span.with_length(self, length: Amount) -> Span { Span { from: @from, to: @from + length } }
+
 pub fn bar(amount: Amount) -> Span {
   claim result.from == 0 and result.to == amount
 

@@ -28,7 +28,7 @@ pub fn summary(standings: [Standing]) -> Text {
   }
 
   if worst.place == 1 {
-    return "Your average miss runs from {least} to {most} points, but no gap along the way is wider than your scatter, so all five share a place."
+    return "Your average miss runs from {least} to {most} points, but the scatter overlaps all the way along, so all five share a place."
   }
 
   "You missed by {most} points on average with {worst.score.form.in_prose()}, and by {least} with {best.score.form.in_prose()}."

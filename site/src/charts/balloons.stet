@@ -19,6 +19,14 @@ pub view Balloons(picture: Picture) {
       is_marked={picture.ledger.is_marked(entry)}
     />
   }
+  if picture.outlined() is some(amount) {
+    entry = picture.ledger.smaller
+    <path
+      class="outline"
+      d={shape}
+      transform="translate({column(entry)} {altitude(entry)}) scale({radius(amount)})"
+    />
+  }
   <ColumnLabels picture={picture}/>
 }
 

@@ -4,6 +4,7 @@ import ../marks { Span }
 import ./picture { ColumnLabels, Name, Picture, Tag, ZeroLine, column, floor }
 
 const full_height = 310.0
+const bar_scale = full_height / F64(max_amount)
 const bar_width = 56.0
 const stack_width = 96.0
 const stack_size = 3
@@ -12,11 +13,21 @@ pub view Aligned(picture: Picture) {
   for entry, amount in picture.ledger.amounts key entry {
     <Bar
       span={marks.bar(amount)}
-      scale={full_height / F64(max_amount)}
+      scale={bar_scale}
       center={column(entry)}
       width={bar_width}
       class="mark"
       class.marked={picture.ledger.is_marked(entry)}
+    />
+  }
+  if picture.outlined() is some(amount) {
+    center = column(picture.ledger.smaller)
+    <Bar
+      span={marks.bar(amount)}
+      scale={bar_scale}
+      center={center}
+      width={bar_width}
+      class="outline"
     />
   }
   <ZeroLine/>
@@ -24,9 +35,11 @@ pub view Aligned(picture: Picture) {
 }
 
 pub view Stacked(picture: Picture) {
-  live scale = full_height / F64(tallest_stack(picture.ledger))
+  live tallest = max(tallest_stack(picture.ledger), picture.twin.map(tallest_stack) else 0)
+  live scale = full_height / F64(@tallest)
+  live spans = stacked_spans(picture.ledger)
 
-  for entry, span in stacked_spans(picture.ledger) key entry {
+  for entry, span in @spans key entry {
     <Bar
       span={span}
       scale={@scale}
@@ -36,6 +49,11 @@ pub view Stacked(picture: Picture) {
       class.marked={picture.ledger.is_marked(entry)}
     />
     <SideLabel picture={picture} entry={entry} y={floor - span.middle() * @scale}/>
+  }
+  if picture.outlined() is some(amount) {
+    (span, center) =
+      (@spans[picture.ledger.smaller].with_length(amount), stack_center(picture.ledger.smaller))
+    <Bar span={span} scale={@scale} center={center} width={stack_width} class="outline"/>
   }
   <ZeroLine/>
   for stack, group in picture.ledger.topic.groups key stack {

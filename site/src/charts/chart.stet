@@ -10,6 +10,7 @@ pub view Chart(form: Form, picture: Picture) {
 
   <svg
     class="chart form-{form.name} topic-{ledger.topic.name}"
+    class.redrawn={picture.is_redrawn}
     viewBox="0 0 {width} {height}"
     role="img"
     aria-label="{form.title}, with {ledger.name(ledger.smaller)} and {ledger.name(ledger.larger)} marked"

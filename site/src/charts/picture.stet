@@ -1,12 +1,23 @@
 // What the five charts have in common: their frame, their columns and their labels.
-import ../ledger { Entry, Ledger }
+import ../ledger { Amount, Entry, Ledger }
 
 pub const width = 540.0
 pub const height = 400.0
 pub const floor = 330.0
 
 // The larger marked value is always tagged "100%", and the smaller one has `smaller_tag`.
-pub data Picture { ledger: Ledger, smaller_tag: Text }
+// A chart and its redrawing are each other's `twin`, so that they can share a scale.
+pub data Picture {
+  ledger: Ledger,
+  smaller_tag: Text,
+  twin: Ledger? = none,
+  is_redrawn: Bool = false,
+}
+
+// A redrawing outlines the true size of the smaller value.
+pub fn Picture.outlined(self) -> Amount? {
+  if @is_redrawn { @twin.map(twin => twin.amounts[twin.smaller]) } else { none }
+}
 
 pub fn column(entry: Entry) -> F64 { 70.0 + 80.0 * F64(entry) }
 

@@ -16,6 +16,9 @@ pub view Pie(picture: Picture) {
         d={slice(span, @total)}
       />
     }
+    if picture.outlined() is some(amount) {
+      <path class="outline" d={slice(@spans[picture.ledger.smaller].with_length(amount), @total)}/>
+    }
     for entry, span in @spans key entry {
       <SliceLabel picture={picture} entry={entry} degrees={360.0 * span.middle() / @total}/>
     }

@@ -36,6 +36,16 @@ pub view Shades(picture: Picture) {
       />
     }
   }
+  if picture.outlined() is some(amount) {
+    shade = marks.shade(amount)
+    <circle
+      class="outline"
+      cx={column(picture.ledger.smaller)}
+      cy={tile_top + tile_height / 2.0}
+      r="22"
+      fill="lab({shade.lightness} {shade.green_to_red} {shade.blue_to_yellow})"
+    />
+  }
   <ColumnLabels picture={picture}/>
 }
 

@@ -1,6 +1,7 @@
 import ../ranking
 import ../session
 import ../verdict
+import ./eyes { Eyes }
 import ./league { League }
 
 pub view Results() {
@@ -14,5 +15,6 @@ pub view Results() {
       <p class="lead">{verdict.summary(@standings)}</p>
     </header>
     <League standings={@standings}/>
+    <Eyes answers={@answers} forms={@standings.map(it => it.score.form)}/>
   </main>
 }

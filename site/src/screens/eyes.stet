@@ -1,0 +1,99 @@
+// Redraws one of the player's charts as she seems to see it.
+import widgets/tabs
+import ../charts/chart { Chart }
+import ../charts/picture { Picture }
+import ../forms { Form }
+import ../game { Answer }
+import ../perception { Eye }
+import ../session
+import ./curve { Curve }
+import ./league { FormIcon }
+
+// `forms` go from the least error to the most, and the last is shown first.
+pub view Eyes(answers: List<Answer>, forms: List<Form>) {
+  var chosen: Form? = none
+  live shown = @chosen else forms[forms.size - 1]
+
+  <section class="paper" aria-labelledby="eyes">
+    <h2 id="eyes">"Through your eyes"</h2>
+    <tabs.Tabs
+      id="forms"
+      aria-label="Form to redraw"
+      items={forms}
+      selected={@shown}
+      on.select={@chosen = value}
+    >
+      view label(form) {
+        <FormIcon form={form}/>
+        {form.title}
+      }
+    </tabs.Tabs>
+    <tabs.Panel id="forms">
+      <Perceived answers={answers.filter(answer => answer.question.form == @shown)}/>
+    </tabs.Panel>
+  </section>
+}
+
+view Perceived(answers: List<Answer>) {
+  live eye = perception.fit(answers)
+
+  example = @eye.best_example(answers) else return
+
+  <div class="perceived">
+    <BeforeAndAfter eye={@eye} example={example}/>
+    <Curve eye={@eye} answers={answers}/>
+    <Explanation eye={@eye} example={example} count={answers.size}/>
+  </div>
+}
+
+view BeforeAndAfter(eye: Eye, example: Answer) {
+  live drawn = session.current.ledger_for(example.position, example.question)
+  live seen = eye.redraw(@drawn)
+
+  (form, ratio) = (example.question.form, example.question.ratio)
+
+  <figure class="drawn">
+    <figcaption>"What Odile drew"</figcaption>
+    <Chart form={form} picture={Picture { ledger: @drawn, smaller_tag: "{ratio}%", twin: @seen }}/>
+  </figure>
+  <figure class="seen">
+    <figcaption>"What you seem to see"</figcaption>
+    <Chart
+      form={form}
+      picture={Picture {
+        ledger: @seen,
+        smaller_tag: "{eye.sees_whole(ratio)}%",
+        twin: @drawn,
+        is_redrawn: true,
+      }}
+    />
+  </figure>
+}
+
+view Explanation(eye: Eye, example: Answer, count: Int) {
+  (form, ratio) = (example.question.form.in_prose(), example.question.ratio)
+
+  <div class="explanation">
+    <h3>
+      match eye.lean {
+        :exact => "You see {form} just as they’re drawn."
+        :unsteady => "With {form}, no steady bend explains your misses."
+        :swells => "With {form}, small values look bigger to you than they are."
+        :shrinks => "With {form}, small values look smaller to you than they are."
+      }
+    </h3>
+    <p class="example">
+      "In this chart the truth was {ratio}%, and you guessed {example.guess}%. The curve fitted to all {count} of your guesses puts it at {eye.sees_whole(ratio)}%."
+    </p>
+    <p>
+      "The redrawing bends every value along that curve, and the dashed outline shows the smaller value as it really is."
+      if eye.lean == :unsteady { " The curve is a loose fit, so take it lightly." }
+    </p>
+    <p class="power">
+      "The curve raises each ratio to the power "
+      <b>{eye.power.to_fixed(2)}</b>
+      ". A perfect eye has 1.00."
+      if example.question.form == :balloons { " Going by width in place of area would give 0.50." }
+    </p>
+  </div>
+}
