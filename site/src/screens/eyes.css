@@ -1,4 +1,4 @@
-section :global([role=tablist]) { flex-wrap: wrap }
+section :global([role=tablist]) { flex-wrap: wrap; row-gap: 0 }
 .perceived { margin-top: 1.25rem; display: grid; grid-template-columns: repeat(2, minmax(0, 1fr)); gap: 1.5rem; align-items: center }
 figure { margin: 0; padding: 0.75rem; border: 1px solid #e6e1d8; border-radius: 0.75rem }
 figure.seen { border-color: var(--sun); box-shadow: 0 0 0 3px var(--sun) }

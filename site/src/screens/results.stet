@@ -3,6 +3,7 @@ import ../session
 import ../verdict
 import ./eyes { Eyes }
 import ./league { League }
+import ./review { Review }
 
 pub view Results() {
   live answers = session.current.answers()
@@ -16,5 +17,6 @@ pub view Results() {
     </header>
     <League standings={@standings}/>
     <Eyes answers={@answers} forms={@standings.map(it => it.score.form)}/>
+    <Review answers={@answers}/>
   </main>
 }
