@@ -1,3 +1,5 @@
+import widgets/dialog
+import widgets/toasts
 import ./screens/quiz { Quiz }
 import ./screens/results { Results }
 import ./screens/welcome { Welcome }
@@ -13,5 +15,7 @@ view Page() {
     } else {
       <Welcome/>
     }
+    <dialog.ConfirmDialog/>
+    <toasts.ToastList/>
   </div>
 }

@@ -1,5 +1,6 @@
 // The page's state: the saved game, and the guess that hasn't been sent yet.
 import storage
+import widgets/dialog
 import ./game { Game, Position, parse_guess }
 
 live saved = storage.slot("game", Game(0), on.outside_change: @typed = "")
@@ -20,6 +21,20 @@ pub fn play() {
   })
 
   @typed = ""
+}
+
+pub action start_over() {
+  skip if running
+
+  detail = "Your guesses will be erased, and you’ll get new charts."
+  if await dialog.confirm(
+    "Start over?",
+    detail: detail,
+    accept: "Erase my guesses",
+    is_destructive: true,
+  ) {
+    @saved.set(Game(0))
+  }
 }
 
 pub fn pause() { @saved.change(game => game.pause()) }

@@ -47,6 +47,16 @@ pub fn comparison(standings: [Standing], standing: Standing) -> Text? {
   "Clearly ahead of {in_prose(beaten.map(other => other.score.form))}"
 }
 
+// The ranking as plain text, to send to a friend.
+pub fn postcard(standings: [Standing], chart_count: Int) -> Text {
+  lines = standings.map(standing => {
+    score = standing.score
+    "{place(standings, standing)}. {score.form.title}: {tenths(score.error)} ± {tenths(score.scatter)}"
+  })
+
+  "Which chart fools me? My average miss in points, over {chart_count} charts:\n{lines.join("\n")}"
+}
+
 pub fn tenths(count: Size) -> Text { "{count / 10}.{count % 10}" }
 
 fn sharing(standings: [Standing], shared_place: Int) -> List<Form> {

@@ -5,3 +5,6 @@ h1 { margin: 0; font-size: clamp(2.2rem, 5.4vw, 3.8rem); line-height: 1.05; outl
 .lead { font-size: 1.15rem }
 .results :global(section) { padding: clamp(1rem, 3vw, 2rem) }
 .results :global(section h2) { margin: 0 0 0.75rem; font-size: 1.6rem }
+.row { margin-top: 0.5rem }
+.row button:not(.primary, .ghost, :hover) { background: white }
+footer { color: var(--muted-foreground); font-size: 0.9rem; text-align: center }

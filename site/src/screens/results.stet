@@ -1,3 +1,6 @@
+import icons { Icon }
+import widgets/toasts
+import ../deck { set_size }
 import ../ranking
 import ../session
 import ../verdict
@@ -14,9 +17,37 @@ pub view Results() {
       <p class="eyebrow">"Which chart fools you? After {@answers.size} charts:"</p>
       <h1 tabindex="-1" autofocus>{verdict.headline(@standings)}</h1>
       <p class="lead">{verdict.summary(@standings)}</p>
+      <Actions postcard={verdict.postcard(@standings, @answers.size)}/>
     </header>
     <League standings={@standings}/>
     <Eyes answers={@answers} forms={@standings.map(it => it.score.form)}/>
     <Review answers={@answers}/>
+    <footer>
+      "After William Cleveland and Robert McGill’s 1984 experiments in graphical perception. Your guesses stay in this browser."
+    </footer>
   </main>
+}
+
+view Actions(postcard: Text) {
+  live left = set_size - session.current.answered_in_set()
+
+  <div class="row">
+    if session.current.has_more() {
+      <button class="primary" on.click={session.play()}>
+        "Sharpen it with {@left.with_noun("more chart", "more charts")}"
+      </button>
+    }
+    <button on.click={copy_text(postcard)}><Icon name={icons.clipboard}/>"Copy my ranking"</button>
+    <button class="ghost" on.click={session.start_over()}>"Start over"</button>
+  </div>
+}
+
+action copy_text(text: Text) {
+  skip if running
+
+  if await Clipboard.write(text) {
+    toasts.show("Copied, ready to paste.", kind: :success)
+  } else {
+    toasts.show("This browser wouldn’t copy it.", kind: :error)
+  }
 }

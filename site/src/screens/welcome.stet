@@ -54,6 +54,9 @@ view Invitation() {
         "{@answered} of {set_size} answered"
       }
     </p>
+    if @answered > 0 {
+      <button class="ghost" on.click={session.start_over()}>"Start over"</button>
+    }
   </div>
 }
 
