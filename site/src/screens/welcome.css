@@ -6,7 +6,7 @@ h1 em { color: var(--primary) }
 h2 { margin-bottom: 1rem; font-size: 1.5rem }
 
 .samples { display: flex; flex-wrap: wrap; justify-content: center; gap: 0.75rem; margin: 0; padding: 0; list-style: none }
-.samples li { flex: 1 1 9.5rem; max-width: 18rem; padding: 0.85rem }
+.samples li { flex: 1 1 9.5rem; max-width: 13.5rem; padding: 0.85rem }
 .samples h3 { margin-top: 0.4rem; font-size: 1.05rem }
 .samples p { color: var(--muted-foreground); font-size: 0.85rem; line-height: 1.35 }
 
