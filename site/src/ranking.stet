@@ -55,5 +55,9 @@ fn line_above(sorted: [Score], at: Size) -> Size {
 
 // Whether every form above the line clearly beats every form below it.
 fn is_clear_line(sorted: [Score], line: Size) -> Bool {
+  claim result == every a in sorted[..line] {
+    every b in sorted[line..] { b.error - a.error > a.scatter + b.scatter }
+  }
+
   sorted[..line].all(above => sorted[line..].all(below => above.clearly_beats(below)))
 }
