@@ -1,5 +1,5 @@
 /* A chart's color goes by its topic and never by its form, so that color favors no form. */
-.chart { --hue: #dd4436; display: block; width: 100%; height: auto; font-size: 17px; user-select: none }
+.chart { --hue: #dd4436; display: block; width: 100%; height: auto; overflow: visible; font-size: 17px; user-select: none }
 .topic-months { --hue: #12897f }
 .topic-losses { --hue: #7c4dcc }
 .topic-animals { --hue: #d9700f }

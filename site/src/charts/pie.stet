@@ -2,7 +2,7 @@ import ../ledger { Entry, Ledger }
 import ../marks { Span }
 import ./picture { Label, Name, Picture, height, width }
 
-const radius = 142.0
+const radius = 138.0
 
 pub view Pie(picture: Picture) {
   live total = F64(picture.ledger.amounts.sum())

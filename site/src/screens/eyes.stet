@@ -86,7 +86,7 @@ view Explanation(eye: Eye, example: Answer, count: Int) {
       "In this chart the truth was {ratio}%, and you guessed {example.guess}%. The curve fitted to all {count} of your guesses puts it at {eye.sees_whole(ratio)}%."
     </p>
     <p>
-      "The redrawing bends every value along that curve, and the dashed outline shows the smaller value as it really is."
+      "The redrawing bends every value along that curve, and the dashed outline shows the smaller value in its true proportion to the larger."
       if eye.lean == :unsteady { " The curve is a loose fit, so take it lightly." }
     </p>
     <p class="power">

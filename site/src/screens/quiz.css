@@ -33,8 +33,8 @@ footer .primary { flex: 1 }
 .slider.unset { --knob: white }
 .slider input { width: 100%; height: 2.25rem; appearance: none; background: linear-gradient(#d3ccbf 0 0) center / 100% 6px no-repeat; cursor: pointer }
 .slider input::-webkit-slider-runnable-track { height: auto; background: none }
-.slider input::-webkit-slider-thumb { appearance: none; width: 30px; height: 30px; margin: 0; border: 2px solid var(--foreground); border-radius: 50%; background: var(--knob) }
-.slider input::-moz-range-thumb { width: 26px; height: 26px; border: 2px solid var(--foreground); border-radius: 50%; background: var(--knob) }
+.slider input::-webkit-slider-thumb { appearance: none; width: 30px; height: 30px; margin: 0; border: 2px solid var(--foreground); border-radius: 50%; background: var(--knob); box-shadow: none }
+.slider input::-moz-range-thumb { width: 26px; height: 26px; border: 2px solid var(--foreground); border-radius: 50%; background: var(--knob); box-shadow: none }
 
 @keyframes arrive {
   from { opacity: 0 }

@@ -116,3 +116,14 @@ test "on a touch screen, the field doesn't take the focus" {
   tab.tap("Next")
   expect tab.is_visible("Chart 2 of 30") and not tab.is_focused("Your guess")
 }
+
+test "a press in the middle of the slider guesses 50" {
+  tab = start()
+  track = tab.bounding_box("Slide to your guess")
+  tab.point_at("Slide to your guess", track.width / 2.0, track.height / 2.0)
+  tab.pointer_down()
+  tab.pointer_up()
+  expect tab.value("Your guess") == "50"
+  tab.press("enter")
+  expect tab.is_visible("Chart 2 of 30") and tab.value("Slide to your guess") == "0"
+}
