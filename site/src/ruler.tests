@@ -32,7 +32,9 @@ pub fn sizes(tab: BrowserTab, chart: Str, marks: Str) -> List<F64> {
 
 // A slice's path is "M 0 0 L x y A r r 0 long_way 1 x y Z".
 fn slice_angle(path: [F64]) -> F64 {
-  (path[10].atan2(path[9]) - path[3].atan2(path[2])).to_degrees().floor_mod(360.0)
+  angle = (path[10].atan2(path[9]) - path[3].atan2(path[2])).to_degrees().floor_mod(360.0)
+  if (angle > 180.0) != (path[7] == 1.0) { panic("a slice's arc goes the wrong way round") }
+  angle
 }
 
 // Each size as a whole percentage of the greatest.

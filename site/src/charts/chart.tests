@@ -1,5 +1,5 @@
 import test_tabs { css, open_tab }
-import ../ruler { number, percentages, sizes }
+import ../ruler { number, numbers, percentages, sizes }
 
 with test_tabs
 
@@ -32,6 +32,30 @@ test "each stack rises from the zero line with no gap or overlap" {
     expect (number(tab, part, "y") + number(tab, part, "height")).is_near(below, 0.001)
     below = number(tab, part, "y")
   }
+}
+
+test "each tag is in line with its mark" {
+  tab = open_tab("/")
+  for form in [Form.aligned, Form.stacked, Form.balloons, Form.shades] {
+    marks = tab.bounding_boxes(css(".form-{form.name} .mark.marked"))
+    tags = tab.bounding_boxes(css(".form-{form.name} .tag"))
+    for at in 0..2 {
+      (mark, tag) = (marks[at], tags[at])
+      if form == :stacked {
+        expect (tag.y + tag.height / 2.0).is_near(mark.y + mark.height / 2.0, 1.0)
+      } else {
+        expect (tag.x + tag.width / 2.0).is_near(mark.x + mark.width / 2.0, 1.0)
+      }
+    }
+  }
+}
+
+// Of a total of 3960, the marked slices are centered on 820 and 2760, or 74.5° and 250.9°. A tag
+// hangs below its name, so it's a little off that line.
+test "each of the pie's tags is by the middle of its slice" {
+  (tag, degrees) = each((".tag.smaller", 74.5), (".tag:not(.smaller)", 250.9))
+  place = numbers(open_tab("/"), ".form-slices {tag}", "transform")
+  expect place[0].atan2(-place[1]).to_degrees().floor_mod(360.0).is_near(degrees, 6.0)
 }
 
 test "in a real browser, a balloon for 40% covers 40% of the area" {

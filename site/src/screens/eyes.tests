@@ -15,6 +15,8 @@ test "someone who goes by width is shown balloons whose areas are what she guess
     == "In this chart the truth was 19%, and you guessed 44%. The curve fitted to all 6 of your guesses puts it at 44%."
   expect text_of(tab, ".drawn .tag.smaller") == "19%" and marked_ratio(tab, ".drawn .chart") == 19
   expect text_of(tab, ".seen .tag.smaller") == "44%" and marked_ratio(tab, ".seen .chart") == 44
+  outline_x = numbers(tab, ".seen .outline", "transform")[0]
+  expect outline_x == numbers(tab, ".seen .tag.smaller", "transform")[0]
 }
 
 test "the plot has a dot for each guess, and the curve passes through them" {
@@ -45,7 +47,9 @@ test "every form can be redrawn, with the true size outlined" {
 }
 
 test "a stack and its redrawing are to the same scale" {
-  tab = finish_known_game()
+  shift = each(-9, 9)
+  tab = start_known_game()
+  play_set(tab, (_, ratio) => ratio + shift)
   tab.click(role(:tab, "Stacked bars"))
   expect sizes(tab, ".drawn .chart", ".mark").max() == sizes(tab, ".seen .chart", ".mark").max()
 }
@@ -64,4 +68,14 @@ test "guessing 0 or 100 every time still draws every form" {
     tab.click(role(:tab, form.title))
     expect text_of(tab, ".seen .tag.smaller") == "{marked_ratio(tab, ".seen .chart")}%"
   }
+}
+
+// Guessing zero shrinks the other slices, and in this game that leaves the larger with most of the
+// pie.
+test "a redrawn slice can be more than half the pie" {
+  tab = start_known_game()
+  zeros = List.filled(30, "0").join(",")
+  tab.store(:local, "game", "\{\"seed\":2,\"guesses\":[{zeros}],\"is_playing\":false}")
+  tab.click(role(:tab, "Pie slices"))
+  expect sizes(tab, ".seen .chart", ".mark").any(angle => angle > 180.0)
 }

@@ -29,6 +29,18 @@ test "the question names the two marked values, and the smaller has the question
   }
 }
 
+test "the player is told that balloons go by area, and that white is zero" {
+  tab = start()
+  var hints = Map<Text, Text>()
+  for _ in 0..5 {
+    hints[ruler.form_of(tab, ".chart")] = text_of(tab, "hgroup p")
+    guess(tab, 50)
+  }
+
+  expect hints.get("balloons") == "Compare their areas, not their widths."
+  expect hints.get("shades") == "Compare how dark they are. White is zero."
+}
+
 test "the slider, the field and the chart's tag agree, and start empty for each chart" {
   tab = start()
   tab.type("Slide to your guess", "37")

@@ -13,6 +13,7 @@ test "each guess is listed under its form and ratio, with its miss" {
   expect guesses.size == 30
   expect guesses[..5].join(" | ") == "21 +2 | 13 −6 | 16 −3 | 44 +25 | 9 −10"
   expect guesses[25..].join(" | ") == "87 exact | 85 −2 | 94 +7 | 93 +6 | 77 −10"
+  expect tab.texts(css(".guess.low")) == guesses.filter(guess => guess.contains("−"))
 }
 
 // The game's first chart has the amounts 510, 190, 710, 700, 420 and 1000.
