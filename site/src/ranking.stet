@@ -9,6 +9,9 @@ pub fn of_answers(answers: [Answer]) -> List<Standing> {
   rank(Form.all.map(form => score.score(form, answers)))
 }
 
+// The spec's rule, for claims to judge the code by: the gap exceeds both scatters added together.
+pub spec fn is_far_ahead(a: Score, b: Score) -> Bool { b.error - a.error > a.scatter + b.scatter }
+
 // "Too close to call" doesn't carry over: A may be close to B, and B to C, while A clearly beats C.
 // Any line through those three would part a close pair, so they all share a place.
 pub fn rank(scores: [Score]) -> List<Standing> {
@@ -17,9 +20,7 @@ pub fn rank(scores: [Score]) -> List<Standing> {
   // One form is placed above another only when the gap exceeds the scatter of both.
   claim every a in result {
     every b in result {
-      if a.place < b.place {
-        b.score.error - a.score.error > a.score.scatter + b.score.scatter
-      }
+      if a.place < b.place { is_far_ahead(a.score, b.score) }
     }
   }
 
@@ -30,9 +31,27 @@ pub fn rank(scores: [Score]) -> List<Standing> {
     }
   }
 
-  // A new place starts wherever that rule allows one.
+  // The least error comes first.
+  claim every later in 0..result.size {
+    every earlier in 0..later { result[earlier].score.error <= result[later].score.error }
+  }
+
+  // A new place starts wherever the scatter allows one, and anywhere else the place is shared.
   claim every at, standing in result {
-    if is_clear_line(result.map(it => it.score), at) { standing.place == at + 1 }
+    if is_clear_line(result.map(it => it.score), at) {
+      standing.place == at + 1
+    } else {
+      at > 0 and standing.place == result[at - 1].place
+    }
+  }
+
+  // Forms that are all far apart never share a place.
+  spec are_far_apart = every i, a in scores {
+    every j, b in scores { i == j or is_far_ahead(a, b) or is_far_ahead(b, a) }
+  }
+
+  claim if are_far_apart {
+    every at, standing in result { standing.place == at + 1 }
   }
 
   sorted = scores.sorted_by(it => it.error)
@@ -55,8 +74,10 @@ fn line_above(sorted: [Score], at: Size) -> Size {
 
 // Whether every form above the line clearly beats every form below it.
 fn is_clear_line(sorted: [Score], line: Size) -> Bool {
+  require line <= sorted.size
+  claim never panics
   claim result == every a in sorted[..line] {
-    every b in sorted[line..] { b.error - a.error > a.scatter + b.scatter }
+    every b in sorted[line..] { is_far_ahead(a, b) }
   }
 
   sorted[..line].all(above => sorted[line..].all(below => above.clearly_beats(below)))

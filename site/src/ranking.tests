@@ -28,3 +28,27 @@ test "a widely scattered form ties with one that isn't next to it" {
 }
 
 expect rank([]) == []
+
+type Tenths = Int where 0 <= it <= 40
+
+// The model never sorts. A form's place is one more than the size of the largest group that's
+// wholly clear of all the rest and doesn't include it.
+test "the places agree with trying every way to split the forms" (pairs: [(Tenths, Tenths); 5]) {
+  scores = pairs.map(((error, scatter)) => (3 * error, scatter / 4))
+  found = places(scores)
+  expect found.map(it => scores[Int(it.0)].0) == scores.map(it => it.0).sorted()
+  for (form, place) in found {
+    var most_above = 0
+    for group in 0..32 {
+      above = Form.all.filter(it => ((group >> Int(it)) & 1) == 1)
+      is_clear = above.all(a => Form.all.all(b => {
+        (upper, lower) = (scores[Int(a)], scores[Int(b)])
+        above.has(b) or upper.0 + upper.1 < lower.0 - lower.1
+      }))
+
+      if is_clear and not above.has(form) { most_above = max(most_above, above.size) }
+    }
+
+    expect place == most_above + 1
+  }
+}
