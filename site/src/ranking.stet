@@ -1,16 +1,13 @@
 // Puts the forms in order of error. Forms that can't be told apart share a place.
 import ./forms { Form }
 import ./game { Answer }
-import ./score { Score }
+import ./score { Score, is_far_ahead }
 
 pub data Standing { place: Int, score: Score }
 
 pub fn of_answers(answers: [Answer]) -> List<Standing> {
   rank(Form.all.map(form => score.score(form, answers)))
 }
-
-// The spec's rule, for claims to judge the code by: the gap exceeds both scatters added together.
-pub spec fn is_far_ahead(a: Score, b: Score) -> Bool { b.error - a.error > a.scatter + b.scatter }
 
 // "Too close to call" doesn't carry over: A may be close to B, and B to C, while A clearly beats C.
 // Any line through those three would part a close pair, so they all share a place.

@@ -11,8 +11,42 @@ pub type Miss = Int where 0 <= it <= 100
 // it would be likely to move if the player had been asked about other ratios.
 pub data Score { form: Form, error: Size, scatter: Size }
 
+// The spec functions say what a score means, straight from the guesses, for claims to judge the
+// code by.
+pub spec fn misses_in(form: Form, answers: [Answer]) -> [Int] {
+  answers
+    .filter(answer => answer.question.form == form)
+    .map(answer => (answer.guess - answer.question.ratio).abs())
+}
+
+// Whether this many tenths is the average miss, to the nearest tenth.
+pub spec fn is_average(tenths: Int, misses: [Int]) -> Bool {
+  -misses.size < 2 * (tenths * misses.size - 10 * misses.sum()) <= misses.size
+}
+
+// Whether this many tenths is at least the standard error. For n misses, the square of that is
+// (n Σm² − (Σm)²) / (n² (n − 1)).
+pub spec fn covers_standard_error(tenths: Int, misses: [Int]) -> Bool {
+  n = misses.size
+  tenths >= 0
+    and tenths * tenths * n * n * (n - 1)
+      >= 100 * (n * misses.sum(miss => miss * miss) - misses.sum() * misses.sum())
+}
+
+pub spec fn is_score_of(score: Score, misses: [Int]) -> Bool {
+  is_average(score.error, misses)
+    and covers_standard_error(score.scatter, misses)
+    and not covers_standard_error(score.scatter - 1, misses)
+}
+
+// The spec's rule: the gap exceeds both scatters added together.
+pub spec fn is_far_ahead(a: Score, b: Score) -> Bool { b.error - a.error > a.scatter + b.scatter }
+
 pub fn score(form: Form, answers: [Answer]) -> Score {
   require answers.count(answer => answer.question.form == form) >= 2
+
+  // A form is scored on its own guesses, and on all of them.
+  claim result.form == form and is_score_of(result, misses_in(form, answers))
 
   misses =
     answers.filter(answer => answer.question.form == form).map(answer => Miss(answer.miss().abs()))
@@ -21,9 +55,7 @@ pub fn score(form: Form, answers: [Answer]) -> Score {
 
 fn average(misses: [Miss]) -> Size {
   require misses.size > 0
-
-  // It's the nearest tenth.
-  claim -misses.size < 2 * (result * misses.size - 10 * misses.sum()) <= misses.size
+  claim is_average(result, misses)
 
   (20 * misses.sum() + misses.size) / (2 * misses.size)
 }
@@ -31,11 +63,33 @@ fn average(misses: [Miss]) -> Size {
 // This is rounded up, so that rounding never makes two forms look further apart than they are.
 fn standard_error(misses: [Miss]) -> Size {
   require misses.size >= 2
+  claim covers_standard_error(result, misses) and not covers_standard_error(result - 1, misses)
 
   // Each distance from the average is multiplied by the count, to keep it a whole number.
   (count, total) = (misses.size, misses.sum())
-  squared_distances = misses.sum(miss => (count * miss - total).pow(2))
-  root_rounded_up(100 * squared_distances, count * count * count * (count - 1))
+  squared_distances = misses.sum(miss => (count * miss - total) * (count * miss - total))
+  proof expand_squares(misses, count, total)
+  prove squared_distances == count * (count * misses.sum(miss => miss * miss) - total * total)
+  root = root_rounded_up(100 * squared_distances, count * count * count * (count - 1))
+  spec spread = count * misses.sum(miss => miss * miss) - total * total
+  proof cancel_count(root, count, spread)
+  proof cancel_count(root - 1, count, spread)
+  root
+}
+
+proof fn expand_squares(misses: [Miss], count: Int, total: Int) {
+  claim misses.sum(miss => (count * miss - total) * (count * miss - total))
+    == count * count * misses.sum(miss => miss * miss)
+      - 2 * count * total * misses.sum()
+      + misses.size * total * total
+
+  if misses.size > 0 { expand_squares(misses[..misses.size - 1], count, total) }
+}
+
+proof fn cancel_count(root: Int, n: Int, spread: Int) {
+  require n > 0
+  claim (root * root * (n * n * n * (n - 1)) >= 100 * (n * spread))
+    == (root * root * n * n * (n - 1) >= 100 * spread)
 }
 
 fn root_rounded_up(numerator: Size, denominator: Size) -> Size {
@@ -49,6 +103,8 @@ fn root_rounded_up(numerator: Size, denominator: Size) -> Size {
 
 // Whether the other form's error is greater by more than the scatter of both together.
 pub fn Score.clearly_beats(self, other: Score) -> Bool {
+  claim result == is_far_ahead(self, other)
+
   other.error - @error > @scatter + other.scatter
 }
 
