@@ -31,8 +31,24 @@ pub fn deal(seed: u32, set: SetIndex) -> List<Question> {
   claim result.size == set_size
 
   claim is_fair(result)
-  claim every at in 1..set_size {
-    result[at].form != result[at - 1].form and result[at].ratio != result[at - 1].ratio
+  claim every form: Form {
+    result.count(question => question.form == form) == ratios_per_set
+  }
+
+  claim every question in result { belongs_to_set(seed, set, question.ratio) }
+
+  // A form doesn't come twice in a row, or twice in a run of five.
+  claim every i, a in result {
+    every j, b in result {
+      if i < j and a.form == b.form { j - i > 1 and i / form_count != j / form_count }
+    }
+  }
+
+  // A ratio stays away for at least two questions.
+  claim every i, a in result {
+    every j, b in result {
+      if i < j and a.ratio == b.ratio { j - i > 2 }
+    }
   }
 
   var rng = random.stream(seed, 1 + set)
@@ -41,20 +57,82 @@ pub fn deal(seed: u32, set: SetIndex) -> List<Question> {
   questions
 }
 
+// A game's first few sets, one after another. Together they're fair too, so no ratio is in two.
+pub fn deal_sets(seed: u32, count: Int) -> List<Question> {
+  require 0 <= count <= max_sets
+  claim result.size == count * set_size
+  claim every at, question in result { question == deal(seed, at / set_size)[at % set_size] }
+  claim is_fair(result)
+  claim every form: Form {
+    result.count(question => question.form == form) == count * ratios_per_set
+  }
+
+  var questions = List<Question>()
+  for set in 0..count {
+    invariant questions.size == set * set_size
+    invariant is_fair(questions)
+    invariant every at, question in questions {
+      belongs_to_set(seed, at / set_size, question.ratio)
+    }
+
+    invariant every form: Form {
+      questions.count(question => question.form == form) == set * ratios_per_set
+    }
+
+    dealt = deal(seed, set)
+    prove every earlier in questions {
+      every later in dealt { earlier.ratio != later.ratio }
+    }
+
+    proof fair_sets_join(questions, dealt)
+    questions.extend(dealt)
+  }
+
+  questions
+}
+
+proof fn fair_sets_join(a: [Question], b: [Question]) {
+  require is_fair(a) and is_fair(b)
+  require every earlier in a {
+    every later in b { earlier.ratio != later.ratio }
+  }
+
+  claim is_fair(a + b)
+}
+
+// A ratio belongs to one set at most, since each range gives the sets different offsets.
+spec fn belongs_to_set(seed: u32, set: SetIndex, ratio: Ratio) -> Bool {
+  pick_offsets(seed)[(ratio - lowest_ratio) / range_width][set]
+    == (ratio - lowest_ratio) % range_width
+}
+
 fn pick_ratios(seed: u32, set: SetIndex) -> List<Ratio> {
   claim result.size == ratios_per_set
   claim every j in 0..result.size {
     every i in 0..j { result[i] < result[j] }
   }
 
-  var rng = random.stream(seed, 0)
-  var ratios = List<Ratio>()
-  for range in 0..ratios_per_set {
-    offsets = rng.sample(List.filled_by(range_width, offset => offset), max_sets)
-    ratios.push(lowest_ratio + range * range_width + offsets[set])
+  claim every ratio in result { belongs_to_set(seed, set, ratio) }
+
+  offsets = pick_offsets(seed)
+  List.filled_by(ratios_per_set, range => lowest_ratio + range * range_width + offsets[range][set])
+}
+
+// For each range, how far into it each set's ratio is.
+fn pick_offsets(seed: u32) -> List<List<Int>> {
+  claim result.size == ratios_per_set
+  claim every offsets in result {
+    offsets.size == max_sets
+      and offsets.all_distinct(offset => offset)
+      and every offset in offsets { 0 <= offset < range_width }
   }
 
-  ratios
+  var rng = random.stream(seed, 0), picked = List<List<Int>>()
+  for _ in 0..ratios_per_set {
+    picked.push(rng.sample(List.filled_by(range_width, offset => offset), max_sets))
+  }
+
+  picked
 }
 
 // Five and six have no common factor, so stepping through the forms and the ratios together meets
@@ -66,6 +144,11 @@ fn in_rotation(ratios: [Ratio]) -> List<Question> {
   }
 
   claim result.size == set_size and is_fair(result) and is_spread_out(result)
+  claim every form: Form {
+    result.count(question => question.form == form) == ratios_per_set
+  }
+
+  claim every question in result { ratios.has(question.ratio) }
 
   List.filled_by(set_size, at => Question {
     form: Form.all[at % form_count],

@@ -1,7 +1,8 @@
 // A player's progress. It's all that is saved, since the seed gives back every chart.
 import json { Json }
 import random
-import ./deck { Question, max_sets, set_size }
+import ./deck { Question, max_sets, ratios_per_set, set_size }
+import ./forms { Form }
 import ./ledger { Ledger }
 
 pub type Guess = Int where 0 <= it <= 100
@@ -84,14 +85,20 @@ pub fn Game.answers(self) -> List<Answer> {
     answer.position == at and answer.guess == @guesses[at] and answer.question == @question_at(at)
   }
 
-  var answers = List<Answer>()
-  for set in 0..@finished_sets() {
-    for question in deck.deal(@seed, set) {
-      position = answers.size
-      answers.push(Answer { position, question, guess: @guesses[position] })
-    }
+  // Over the whole game too, every form has the same ratios, once each.
+  claim deck.is_fair(result.map(answer => answer.question))
+  claim every form: Form {
+    result.count(answer => answer.question.form == form) == @finished_sets() * ratios_per_set
   }
 
+  questions = deck.deal_sets(@seed, @finished_sets())
+  answers = List.filled_by(questions.size, position => Answer {
+    position,
+    question: questions[position],
+    guess: @guesses[position],
+  })
+
+  prove answers.map(answer => answer.question) == questions
   answers
 }
 

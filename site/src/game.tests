@@ -56,4 +56,17 @@ test "a seed gives the charts that it always has" {
   game = Game(7)
   expect List.filled_by(5, at => game.question_at(at).ratio) == [19, 79, 54, 37, 79]
   expect game.ledger_for(0, game.question_at(0)).amounts == [510, 190, 710, 700, 420, 1000]
+  expect game.ledger_for(89, game.question_at(89))
+    == Ledger { topic: :days, amounts: [639, 585, 900, 585, 531, 324], smaller: 5, larger: 2 }
+
+  // Each question is the first two letters of its form, and then its ratio.
+  dealt = List.filled_by(90, at => game.question_at(at)).map(it => "{it.form.name[..2]}{it.ratio}")
+  expect dealt.chunks(15).map(half => half.join(" ")) == [
+    "al19 sh79 sl54 st37 ba79 sl19 al38 sh54 ba87 st19 ba54 sl37 st87 sh38 al37",
+    "sl87 st79 ba19 al54 sh87 sl79 sh19 ba38 st54 al87 sl38 ba37 al79 st38 sh37",
+    "sl84 ba40 st78 al14 sh60 sl24 sh78 st14 al24 ba60 sl14 st40 al78 ba24 sh84",
+    "al60 sl40 sh14 ba78 st24 ba84 st60 sh24 al84 sl78 al40 sl60 st84 ba14 sh40",
+    "sl62 st73 ba22 sh62 al73 sl36 sh44 st22 al80 ba44 al62 sl73 ba36 st62 sh73",
+    "al22 ba80 sl44 sh22 st36 sl80 ba62 st44 sh80 al36 ba73 st80 sl22 al44 sh36",
+  ]
 }
