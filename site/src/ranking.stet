@@ -1,46 +1,110 @@
 // Puts the forms in order of error. Forms that can't be told apart share a place.
+import ./deck
 import ./forms { Form }
-import ./game { Answer }
-import ./score { Score, is_far_ahead }
+import ./game { Answer, Game }
+import ./score { Score, exact_gap_exceeds, is_average, is_far_ahead, is_score_of, misses_in }
 
 pub data Standing { place: Int, score: Score }
 
+pub spec fn is_ranking(standings: [Standing]) -> Bool {
+  is_in_order(standings) and parts_no_close_pair(standings) and parts_where_it_can(standings)
+}
+
+// The least error comes first, and a form that was read worse is never placed higher.
+spec fn is_in_order(standings: [Standing]) -> Bool {
+  every i, a in standings {
+    every j, b in standings {
+      (if i < j { a.score.error <= b.score.error })
+        and (if a.score.error <= b.score.error { a.place <= b.place })
+    }
+  }
+}
+
+// One form is placed above another only when the gap exceeds the scatter of both.
+spec fn parts_no_close_pair(standings: [Standing]) -> Bool {
+  every a in standings {
+    every b in standings {
+      if a.place < b.place { is_far_ahead(a.score, b.score) }
+    }
+  }
+}
+
+// A new place starts wherever that rule allows one, and anywhere else the place is shared.
+spec fn parts_where_it_can(standings: [Standing]) -> Bool {
+  every at, standing in standings {
+    if is_clear_line(standings.map(it => it.score), at) {
+      standing.place == at + 1
+    } else {
+      at > 0 and standing.place == standings[at - 1].place
+    }
+  }
+}
+
 pub fn of_answers(answers: [Answer]) -> List<Standing> {
-  rank(Form.all.map(form => score.score(form, answers)))
+  claim is_ranking(result)
+
+  // Each form is there once, and is scored on its own guesses.
+  claim is_permutation(result.map(standing => standing.score.form), Form.all)
+  claim every standing in result {
+    is_score_of(standing.score, misses_in(standing.score.form, answers))
+  }
+
+  // Rounding never parts two forms. Their exact averages are further apart than the scatter too.
+  claim every a in result {
+    every b in result {
+      if a.place < b.place {
+        exact_gap_exceeds(
+          a.score.scatter + b.score.scatter,
+          misses_in(a.score.form, answers),
+          misses_in(b.score.form, answers),
+        )
+      }
+    }
+  } by {
+    score.exact_gap_exceeds_scatter(
+      a.score,
+      misses_in(a.score.form, answers),
+      b.score,
+      misses_in(b.score.form, answers),
+    )
+  }
+
+  scores = Form.all.map(form => score.score(form, answers))
+  prove scores.map(it => it.form) == Form.all
+  prove every it in scores { is_score_of(it, misses_in(it.form, answers)) }
+  standings = rank(scores)
+  proof permutation_map(standings.map(it => it.score), scores, it => it.form)
+  proof permutation_all(
+    standings.map(it => it.score),
+    scores,
+    it => is_score_of(it, misses_in(it.form, answers)),
+  )
+  prove standings.map(it => it.score).map(it => it.form) == standings.map(it => it.score.form)
+  standings
+}
+
+// The results screen ranks `game.answers()`. An error of zero there, which it calls exact, is never
+// a small one that was rounded away.
+pub proof fn only_exact_guesses_score_zero(game: Game) {
+  require game.finished_sets() > 0
+
+  spec answers = game.answers()
+  claim every standing in of_answers(answers) {
+    (standing.score.error == 0) == (misses_in(standing.score.form, answers).sum() == 0)
+  } by {
+    prove misses_in(standing.score.form, answers).size == game.finished_sets() * deck.ratios_per_set
+    prove misses_in(standing.score.form, answers).sum() >= 0
+    prove is_average(standing.score.error, misses_in(standing.score.form, answers))
+  }
 }
 
 // "Too close to call" doesn't carry over: A may be close to B, and B to C, while A clearly beats C.
 // Any line through those three would part a close pair, so they all share a place.
 pub fn rank(scores: [Score]) -> List<Standing> {
   claim is_permutation(result.map(standing => standing.score), scores)
-
-  // One form is placed above another only when the gap exceeds the scatter of both.
-  claim every a in result {
-    every b in result {
-      if a.place < b.place { is_far_ahead(a.score, b.score) }
-    }
-  }
-
-  // A form that was read worse is never placed above one that was read better.
-  claim every a in result {
-    every b in result {
-      if a.score.error <= b.score.error { a.place <= b.place }
-    }
-  }
-
-  // The least error comes first.
-  claim every later in 0..result.size {
-    every earlier in 0..later { result[earlier].score.error <= result[later].score.error }
-  }
-
-  // A new place starts wherever the scatter allows one, and anywhere else the place is shared.
-  claim every at, standing in result {
-    if is_clear_line(result.map(it => it.score), at) {
-      standing.place == at + 1
-    } else {
-      at > 0 and standing.place == result[at - 1].place
-    }
-  }
+  claim is_in_order(result)
+  claim parts_no_close_pair(result)
+  claim parts_where_it_can(result)
 
   // Forms that are all far apart never share a place.
   spec are_far_apart = every i, a in scores {

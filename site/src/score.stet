@@ -1,6 +1,5 @@
 // Sums up how well one form was read. Scores are in tenths of a percentage point, as the page
 // shows them, so the ranking compares the very numbers that the player sees.
-import ./deck { max_sets, set_size }
 import ./forms { Form }
 import ./game { Answer }
 
@@ -34,6 +33,8 @@ pub spec fn covers_standard_error(tenths: Int, misses: [Int]) -> Bool {
 }
 
 pub spec fn is_score_of(score: Score, misses: [Int]) -> Bool {
+  opaque
+
   is_average(score.error, misses)
     and covers_standard_error(score.scatter, misses)
     and not covers_standard_error(score.scatter - 1, misses)
@@ -108,10 +109,20 @@ pub fn Score.clearly_beats(self, other: Score) -> Bool {
   other.error - @error > @scatter + other.scatter
 }
 
+// Whether the exact average of `worse` is above that of `better` by more than this many tenths.
+pub spec fn exact_gap_exceeds(tenths: Int, better: [Int], worse: [Int]) -> Bool {
+  10 * (worse.sum() * better.size - better.sum() * worse.size) > tenths * better.size * worse.size
+}
+
 // Rounding the averages can't make up a gap: the exact one is more than the scatter too.
-pub proof fn exact_gap_exceeds_scatter(better: [Miss], worse: [Miss], scatter: Int) {
-  require better.size == worse.size and 0 < better.size <= max_sets * set_size
-  claim if average(worse) - average(better) > scatter {
-    10 * (worse.sum() - better.sum()) > scatter * better.size
+pub proof fn exact_gap_exceeds_scatter(
+  better: Score,
+  its_misses: [Int],
+  worse: Score,
+  other_misses: [Int],
+) {
+  require is_average(better.error, its_misses) and is_average(worse.error, other_misses)
+  claim if is_far_ahead(better, worse) {
+    exact_gap_exceeds(better.scatter + worse.scatter, its_misses, other_misses)
   }
 }
