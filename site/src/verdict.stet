@@ -1,22 +1,69 @@
 // Puts a ranking into words. They never part two forms that the ranking can't tell apart.
-import ./forms { Form }
-import ./ranking { Standing }
+import ./ranking { Standing, is_ranking }
+import ./score { is_far_ahead }
+
+// What the headline says, before it's worded.
+type Finding =
+  | flawless
+  | too_close
+  | reads_better(better: Standing, worse: Standing)
+  | reads_best(List<Standing>)
+  | fools_most(List<Standing>)
 
 pub fn headline(standings: [Standing]) -> Text {
+  match finding(standings) {
+    :flawless => "Nothing fools you."
+    :too_close => "It’s too close to call."
+    :reads_better(better, worse) => "You read {in_prose([better])} better than {in_prose([worse])}."
+    :reads_best(named) => "You read {in_prose(named)} best."
+    :fools_most(named) => {
+      names = in_prose(named)
+      "{names.first_bytes(1).upper_ascii()}{names[1..]} fool you most."
+    }
+  }
+}
+
+fn finding(standings: [Standing]) -> Finding {
+  claim if is_ranking(standings) { is_borne_out(result, standings) }
+
   [best, .., worst] = standings else panic("there's nothing to compare")
-  if worst.score.error == 0 { return "Nothing fools you." }
+  if worst.score.error == 0 { return :flawless }
   if worst.place == 1 {
-    if not best.score.clearly_beats(worst.score) { return "It’s too close to call." }
-    return "You read {best.score.form.in_prose()} better than {worst.score.form.in_prose()}."
+    return if best.score.clearly_beats(worst.score) {
+      :reads_better(best, worst)
+    } else {
+      :too_close
+    }
   }
 
   last = sharing(standings, worst.place)
-  if last.size > 2 {
-    return "You read {in_prose(sharing(standings, best.place))} best."
-  }
+  if last.size > 2 { :reads_best(sharing(standings, best.place)) } else { :fools_most(last) }
+}
 
-  names = in_prose(last)
-  "{names.first_bytes(1).upper_ascii()}{names[1..]} fool you most."
+// Forms that are singled out are far from every form that isn't. It's only too close to call if
+// there's one place, and even its ends can't be told apart.
+spec fn is_borne_out(found: Finding, standings: [Standing]) -> Bool {
+  match found {
+    :flawless => every it in standings { it.score.error == 0 }
+    :too_close => standings.size >= 2
+      and (every it in standings { it.place == 1 })
+      and not is_far_ahead(standings[0].score, standings[standings.size - 1].score)
+    :reads_better(better, worse) =>
+      standings.has(better) and standings.has(worse) and is_far_ahead(better.score, worse.score)
+    :reads_best(named) => is_some_of(named, standings) and every a in named {
+      every b in standings { named.has(b) or is_far_ahead(a.score, b.score) }
+    }
+    :fools_most(named) => is_some_of(named, standings) and every b in named {
+      every a in standings { named.has(a) or is_far_ahead(a.score, b.score) }
+    }
+  }
+}
+
+// Some of them, but neither none nor all.
+spec fn is_some_of(named: [Standing], standings: [Standing]) -> Bool {
+  named.size > 0
+    and (every it in named { standings.has(it) })
+    and any it in standings { not named.has(it) }
 }
 
 pub fn summary(standings: [Standing]) -> Text {
@@ -41,10 +88,22 @@ pub fn place(standings: [Standing], standing: Standing) -> Text {
 
 // Forms that share a place through a chain of close calls may still differ clearly, two by two.
 pub fn comparison(standings: [Standing], standing: Standing) -> Text? {
+  // It names just the forms that this one is far ahead of.
+  spec behind = standings.filter(other => is_far_ahead(standing.score, other.score))
+  claim (result is none) == (behind.size == 0)
+  claim if result is some(words) {
+    words
+      == if behind.size == standings.size - 1 {
+        "Clearly ahead of all the rest"
+      } else {
+        "Clearly ahead of {in_prose(behind)}"
+      }
+  }
+
   beaten = standings.filter(other => standing.score.clearly_beats(other.score))
   if beaten.is_empty() { return none }
   if beaten.size == standings.size - 1 { return "Clearly ahead of all the rest" }
-  "Clearly ahead of {in_prose(beaten.map(other => other.score.form))}"
+  "Clearly ahead of {in_prose(beaten)}"
 }
 
 // The ranking as plain text, to send to a friend.
@@ -59,12 +118,12 @@ pub fn postcard(standings: [Standing], chart_count: Int) -> Text {
 
 pub fn tenths(count: Size) -> Text { "{count / 10}.{count % 10}" }
 
-fn sharing(standings: [Standing], shared_place: Int) -> List<Form> {
-  standings.filter(other => other.place == shared_place).map(other => other.score.form)
+fn sharing(standings: [Standing], shared_place: Int) -> List<Standing> {
+  standings.filter(other => other.place == shared_place)
 }
 
-fn in_prose(forms: [Form]) -> Text {
-  names = forms.map(form => form.in_prose())
+fn in_prose(named: [Standing]) -> Text {
+  names = named.map(standing => standing.score.form.in_prose())
   if names.size < 2 { return names.join("") }
   "{names[..names.size - 1].join(", ")} and {names[names.size - 1]}"
 }

@@ -1,8 +1,16 @@
+import ./forms { Form }
 import ./score { Score }
 
 // The errors go to the forms in their usual order, and each has a scatter of 0.6 points.
-fn ranked(errors: [Int]) -> List<Standing> {
-  ranking.rank(List.filled_by(5, at => Score { form: Form.all[at], error: errors[at], scatter: 6 }))
+fn ranked(errors: [Int]) -> List<Standing> { scattered(errors.map(error => (error, 6))) }
+
+// Each pair is an error and its scatter.
+fn scattered(pairs: [(Int, Int)]) -> List<Standing> {
+  ranking.rank(List.filled_by(5, at => Score {
+    form: Form.all[at],
+    error: pairs[at].0,
+    scatter: pairs[at].1,
+  }))
 }
 
 test "the headline names every form that shares the place that it speaks of" {
@@ -26,3 +34,67 @@ expect headline(ranked([0, 0, 0, 0, 0])) == "Nothing fools you."
 
 expect summary(ranked([30, 30, 30, 30, 30]))
   == "You missed by 3.0 points on average, whatever the form."
+
+// The gap is 2.0 points, so it takes both scatters to tell, and twice either one would mislead.
+test "the words go by both forms' scatter" {
+  (better, worse, is_clear) = each((1, 19, false), (19, 1, false), (1, 18, true), (18, 1, true))
+  standings = scattered([(10, better), (20, 50), (20, 50), (20, 50), (30, worse)])
+  if is_clear {
+    expect headline(standings) == "You read aligned bars better than shades."
+    expect comparison(standings, standings[0]) == "Clearly ahead of shades"
+  } else {
+    expect headline(standings) == "It’s too close to call."
+    expect comparison(standings, standings[0]) is none
+  }
+}
+
+type Tenths = Int where 0 <= it <= 40
+
+// In the order that they're first named.
+fn named_in(words: Str) -> List<Form> {
+  Form.all
+    .filter(form => words.lower_ascii().contains(form.in_prose()))
+    .sorted_by(form => words.lower_ascii().find_bytes(form.in_prose()) else 0)
+}
+
+test "no sentence parts two forms whose whiskers touch" (pairs: [(Tenths, Tenths); 5]) {
+  scores = pairs.map(((error, scatter)) => (3 * error, scatter / 2))
+  standings = scattered(scores)
+  clear_of = Form.all.map(a => Form.all.filter(b => {
+    (upper, lower) = (scores[Int(a)], scores[Int(b)])
+    upper.0 + upper.1 < lower.0 - lower.1
+  }))
+
+  for standing in standings {
+    form = standing.score.form
+    words = comparison(standings, standing) else ""
+    beaten = if words.ends_with("all the rest") {
+      Form.all.filter(it => it != form)
+    } else {
+      named_in(words)
+    }
+
+    expect Set.of(beaten) == Set.of(clear_of[Int(form)])
+  }
+
+  words = headline(standings)
+  named = named_in(words)
+  others = Form.all.filter(form => not named.has(form))
+  (ahead, behind) = if words.contains("better than") {
+    (named[..1].list(), named[1..].list())
+  } else if words.ends_with("best.") {
+    (named, others)
+  } else {
+    (others, named)
+  }
+
+  expect ahead.all(a => behind.all(b => clear_of[Int(a)].has(b)))
+  expect summary(standings).contains("all five share a place")
+    == (standings.all(it => it.place == 1) and Set.of(scores.map(it => it.0)).size > 1)
+}
+
+test "only a player with no error in any form is told that nothing fools her" {
+  expect summary(ranked([0, 0, 0, 0, 0])) == "Every guess was exact. Put the ruler down."
+  expect headline(ranked([0, 0, 1, 0, 0])) == "It’s too close to call."
+  expect summary(ranked([0, 0, 1, 0, 0])).starts_with("Your average miss runs from 0.0 to 0.1")
+}
