@@ -27,18 +27,37 @@ pub Game is Json
 
 pub fn Game.new(seed: u32) -> Game { Game { seed, guesses: [], is_playing: false } }
 
-pub fn Game.finished_sets(self) -> Int { @guesses.size / set_size }
+pub fn Game.finished_sets(self) -> Int {
+  claim result * set_size <= @guesses.size < (result + 1) * set_size
+
+  @guesses.size / set_size
+}
 
 pub fn Game.answered_in_set(self) -> Int { @guesses.size % set_size }
 
 pub fn Game.has_more(self) -> Bool { @finished_sets() < max_sets }
 
-pub fn Game.play(edit self) { @is_playing = @has_more() }
+pub fn Game.play(edit self) {
+  claim @seed == old @seed and @guesses == old @guesses
+  claim @is_playing == (@guesses.size < max_sets * set_size)
 
-pub fn Game.pause(edit self) { @is_playing = false }
+  @is_playing = @has_more()
+}
+
+pub fn Game.pause(edit self) {
+  claim @seed == old @seed and @guesses == old @guesses and not @is_playing
+
+  @is_playing = false
+}
 
 // The position of the question that's waiting for an answer, if there is one.
 pub fn Game.asking(self) -> Position? {
+  claim if result is some(position) {
+    @is_playing and position == @guesses.size
+  } else {
+    not @is_playing
+  }
+
   if @is_playing { Position.of(@guesses.size) } else { none }
 }
 
@@ -48,6 +67,7 @@ pub fn Game.answer(edit self, position: Position, guess: Guess) {
   spec is_awaited = old @is_playing and position == old @guesses.size
   claim if is_awaited { @guesses == old @guesses + [guess] } else { identical(self, old self) }
   claim @seed == old @seed
+  claim if is_awaited { @is_playing == (@finished_sets() == old @finished_sets()) }
 
   if @asking() != position { return }
   @guesses.push(guess)
@@ -58,8 +78,9 @@ pub fn Game.answer(edit self, position: Position, guess: Guess) {
 pub fn Game.take_back(edit self) -> Guess? {
   // A finished set has had its right answers shown, so its guesses stand.
   claim @finished_sets() == old @finished_sets()
+  claim (result is none) == (old @guesses.size % set_size == 0)
   claim if result is some(guess) {
-    @guesses + [guess] == old @guesses
+    @guesses + [guess] == old @guesses and @seed == old @seed and @is_playing == old @is_playing
   } else {
     identical(self, old self)
   }
@@ -73,6 +94,8 @@ pub fn Game.question_at(self, position: Position) -> Question {
 }
 
 pub fn Game.ledger_for(self, position: Position, question: Question) -> Ledger {
+  claim result.shows(question.ratio)
+
   // The deck uses the seed's first few streams.
   var rng = random.stream(@seed, 1 + max_sets + position)
   ledger.make_up(question.ratio, edit rng)
@@ -100,6 +123,16 @@ pub fn Game.answers(self) -> List<Answer> {
 
   prove answers.map(answer => answer.question) == questions
   answers
+}
+
+// The quiz draws `ledger_for(position, question_at(position))`, and the results draw each answer's
+// chart again. It's the same chart, and it has the ratio that the guess is scored against.
+pub proof fn charts_show_what_is_scored(game: Game) {
+  claim every at, answer in game.answers() {
+    game.ledger_for(at, game.question_at(at)).shows(answer.question.ratio)
+      and game.ledger_for(answer.position, answer.question)
+        == game.ledger_for(at, game.question_at(at))
+  }
 }
 
 // Reads what someone typed, such as "42" or "42 %".

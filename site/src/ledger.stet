@@ -21,9 +21,13 @@ pub table Topic | title: Str                | names: [Str; 6]                   
 // `smaller` and `larger` are the two marked entries.
 pub data Ledger { topic: Topic, amounts: [Amount; 6], smaller: Entry, larger: Entry }
 
+// The smaller marked value is exactly this percentage of the larger, with no rounding.
+pub spec fn Ledger.shows(self, percent: Int) -> Bool {
+  @amounts[@larger] > 0 and @amounts[@smaller] * 100 == @amounts[@larger] * percent
+}
+
 pub fn make_up(ratio: Ratio, edit rng: Rng) -> Ledger {
-  // The right answer is exactly the ratio, with no rounding.
-  claim result.amounts[result.smaller] * 100 == result.amounts[result.larger] * ratio
+  claim result.shows(ratio)
   claim 0 < result.amounts[result.smaller] < result.amounts[result.larger]
   claim every amount in result.amounts { amount <= result.amounts[result.larger] }
 
