@@ -18,15 +18,18 @@ pub table Topic | title: Str                | names: [Str; 6]                   
   pitches       | "Customers, by pitch"     | ["Market", "Station", "Zoo", "Pier", "Beach", "Funfair"] | ["Town", "Seaside"]
 }
 
-// `smaller` and `larger` are the two marked entries.
+// `smaller` and `larger` are the two marked entries. The larger is in whole hundreds, so that any
+// whole percentage of it can be drawn with no rounding.
 pub data Ledger { topic: Topic, amounts: [Amount; 6], smaller: Entry, larger: Entry }
+  where smaller != larger and amounts[larger] > 0 and amounts[larger] % 100 == 0
 
 // The smaller marked value is exactly this percentage of the larger, with no rounding.
 pub spec fn Ledger.shows(self, percent: Int) -> Bool {
-  @amounts[@larger] > 0 and @amounts[@smaller] * 100 == @amounts[@larger] * percent
+  @amounts[@smaller] * 100 == @amounts[@larger] * percent
 }
 
 pub fn make_up(ratio: Ratio, edit rng: Rng) -> Ledger {
+  claim never panics
   claim result.shows(ratio)
   claim 0 < result.amounts[result.smaller] < result.amounts[result.larger]
   claim every amount in result.amounts { amount <= result.amounts[result.larger] }

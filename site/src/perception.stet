@@ -1,8 +1,9 @@
 // Models how the player sees a form, by Stevens's power law: a value that's a share `s` of the
 // largest looks like `s` to some power. A power below 1 swells small values, and one above 1
 // shrinks them.
+import ./deck { Ratio }
 import ./game { Answer }
-import ./ledger { Amount, Ledger }
+import ./ledger { Ledger }
 
 // Powers from 0.2 to 4 are tried, a hundredth at a time.
 const least_hundredths = 20
@@ -45,14 +46,30 @@ pub fn Eye.sees_whole(self, percent: Int) -> Int { @sees(percent).round().to_int
 
 // The accounts as they look. The larger marked value is the yardstick, so it stays as it is.
 pub fn Eye.redraw(self, ledger: Ledger) -> Ledger {
-  yardstick = ledger.amounts[ledger.larger]
-  var seen = copy ledger
-  for edit amount in seen.amounts {
-    percent = @sees_whole(100 * amount / yardstick)
-    amount = Amount(percent * yardstick / 100)
+  claim never panics
+  claim result == Ledger { ..ledger, amounts: result.amounts }
+  claim result.amounts[ledger.larger] == ledger.amounts[ledger.larger]
+
+  // The smaller is drawn at exactly the percentage that the eye sees, which is what its tag says.
+  claim every ratio: Ratio {
+    if ledger.shows(ratio) { result.shows(@sees_whole(ratio)) }
   }
 
-  seen
+  // The unmarked values are bent along the same curve.
+  spec larger = ledger.amounts[ledger.larger]
+  claim every entry, amount in ledger.amounts {
+    entry == ledger.larger
+      or result.amounts[entry] * 100 == larger * @sees_whole(100 * amount / larger)
+  }
+
+  yardstick = ledger.amounts[ledger.larger]
+  var amounts = copy ledger.amounts
+  for entry, amount in ledger.amounts {
+    if entry == ledger.larger { continue }
+    amounts[entry] = @sees_whole(100 * amount / yardstick) * yardstick / 100
+  }
+
+  Ledger { ..ledger, amounts }
 }
 
 // The answer whose ratio this eye bends furthest, which makes the plainest example.

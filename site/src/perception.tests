@@ -44,3 +44,48 @@ test "the example is the ratio that's bent furthest" {
   answers = answers_for(:balloons, [(81, 20), (25, 50), (49, 70)])
   expect Eye { power: 0.5, lean: :swells }.best_example(answers)?.question.ratio == 25
 }
+
+type Hundredths = Int where 20 <= it <= 400
+
+test "a redrawing never turns two values round, and a perfect eye changes nothing" (
+  hundredths: Hundredths,
+  seed: u32,
+  ratio: Ratio,
+) {
+  var rng = random.new(seed)
+  drawn = ledger.make_up(ratio, edit rng)
+  expect Eye { power: 1.0, lean: :exact }.redraw(drawn) == drawn
+
+  seen = Eye { power: F64(hundredths) / 100.0, lean: :unsteady }.redraw(drawn)
+  for a in 0..6 {
+    for b in 0..6 {
+      if drawn.amounts[a] <= drawn.amounts[b] { expect seen.amounts[a] <= seen.amounts[b] }
+    }
+  }
+}
+
+fn squared_misses(pairs: [(Int, Int)], power: F64) -> F64 {
+  pairs.sum(
+    ((ratio, guess)) => (100.0 * (power * (F64(ratio) / 100.0).ln()).exp() - F64(guess)).powi(2)
+  )
+}
+
+test "no other power fits better, and a lean is only named if the curve earns it" (
+  asked: [(Ratio, Guess); 6],
+  other: Hundredths,
+) {
+  pairs = asked.map(((ratio, guess)) => (Int(ratio), Int(guess)))
+  eye = eye_for(pairs)
+  (left, total) = (squared_misses(pairs, eye.power), squared_misses(pairs, 1.0))
+  expect left <= squared_misses(pairs, F64(other) / 100.0) + 0.000001
+  match eye.lean {
+    :exact => expect pairs.all(((ratio, guess)) => guess == ratio)
+    :unsteady => expect left > 0.6 * total - 0.000001
+    :swells => expect left < 0.6 * total + 0.000001 and eye.sees(50) > 50.0
+    :shrinks => expect left < 0.6 * total + 0.000001 and eye.sees(50) < 50.0
+  }
+}
+
+test "a single miss of one point isn't exact" {
+  expect eye_for([(20, 20), (40, 41), (60, 60), (80, 80)]).lean == :unsteady
+}
