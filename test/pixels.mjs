@@ -1,0 +1,194 @@
+#!/usr/bin/env node
+// Plays the built site in Chromium, going only by the pixels of each chart. The page tests read the
+// SVG, so they can't see what the style sheets do to it.
+import assert from "node:assert/strict";
+import { spawn } from "node:child_process";
+import { once } from "node:events";
+import fs from "node:fs";
+import http from "node:http";
+import os from "node:os";
+import path from "node:path";
+
+const pixelRatio = 3;
+
+// These are distances in CIELAB, where about 2 can just be seen.
+const standsOut = 40;
+const isVisible = 8;
+
+// Runs in the page. It gives each mark's painted color and area, and the color just beside it.
+async function measureMarks(png, frame, pixelRatio) {
+  const image = await createImageBitmap(new Blob([Uint8Array.from(atob(png), (c) => c.charCodeAt(0))]));
+  const canvas = new OffscreenCanvas(image.width, image.height).getContext("2d");
+  canvas.drawImage(image, 0, 0);
+  const pixels = new Uint32Array(canvas.getImageData(0, 0, image.width, image.height).data.buffer);
+  const indexOf = (x, y) =>
+    Math.floor((y - frame.y) * pixelRatio) * image.width + Math.floor((x - frame.x) * pixelRatio);
+  const colorAt = (at) => [0, 8, 16].map((shift) => (pixels[at] >> shift) & 255);
+
+  // The patch of one color around a pixel. One on its edge is blended with what lies beyond, and
+  // counts for its share.
+  function areaAround(start) {
+    const seen = new Uint8Array(pixels.length), waiting = [start];
+    const offColor = (at) => Math.hypot(...colorAt(at).map((part, i) => part - colorAt(start)[i]));
+    let area = 0;
+    for (const at of waiting) {
+      for (const step of [-1, 1, -image.width, image.width]) {
+        const next = at + step;
+        if (seen[next] !== 0) continue;
+        seen[next] = 1;
+        if (pixels[next] === pixels[start]) {
+          waiting.push(next);
+          area += 1;
+        } else {
+          area += Math.max(0, 1 - offColor(next) / offColor(next + step));
+        }
+      }
+    }
+    return area;
+  }
+
+  const marks = [...document.querySelectorAll(".chart .mark")].map((mark) => {
+    const box = mark.getBoundingClientRect(), inside = [];
+    for (let x = box.left + box.width / 32; x < box.right; x += box.width / 16) {
+      for (let y = box.top + box.height / 32; y < box.bottom; y += box.height / 16) {
+        if (document.elementFromPoint(x, y) === mark) inside.push(indexOf(x, y));
+      }
+    }
+    if (inside.length === 0) throw new Error("a mark is hidden or covered");
+    const [start] = [...Map.groupBy(inside, (at) => pixels[at]).values()].sort((a, b) => b.length - a.length)[0];
+
+    // A shade's tile is 64 units wide, and its ring is 6 outside it.
+    const beside = colorAt(indexOf(box.left - (box.width * 6) / 64, box.top + box.height / 2));
+    const isMarked = mark.classList.contains("marked");
+    return { isMarked, color: colorAt(start), area: isMarked ? areaAround(start) : 0, beside };
+  });
+  return { marks, paper: colorAt(0) };
+}
+
+// From sRGB to CIELAB, with the D50 white that CSS uses.
+function lab(color) {
+  const [r, g, b] = color.map((c) => (c <= 10 ? c / 255 / 12.92 : ((c / 255 + 0.055) / 1.055) ** 2.4));
+  const [x, y, z] = [
+    (0.43607 * r + 0.38515 * g + 0.14308 * b) / 0.9643,
+    0.22249 * r + 0.71689 * g + 0.06062 * b,
+    (0.01392 * r + 0.09708 * g + 0.7141 * b) / 0.8251,
+  ].map((t) => (t > 216 / 24389 ? Math.cbrt(t) : (t * 841) / 108 + 4 / 29));
+  return [116 * y - 16, 500 * (x - y), 200 * (y - z)];
+}
+
+const distance = (a, b) => Math.hypot(...lab(a).map((part, at) => part - lab(b)[at]));
+
+// Checks that the right two marks stand out, and returns the percentage that they show.
+function readChart(name, { marks, paper }) {
+  const marked = marks.filter((mark) => mark.isMarked), others = marks.filter((mark) => !mark.isMarked);
+  assert.deepEqual([marked.length, others.length], [2, 4], `${name}: two of six are marked`);
+  assert.deepEqual(paper, [255, 255, 255], `${name}: the paper is white`);
+  const isShades = name.includes("form-shades");
+  if (isShades) {
+    for (const mark of marked) assert(distance(mark.beside, paper) > standsOut, `${name}: a ring is missing`);
+    for (const mark of others) assert.deepEqual(mark.beside, paper, `${name}: an unmarked shade has a ring`);
+  } else {
+    assert.deepEqual(marked[0].color, marked[1].color, `${name}: the marked two are painted alike`);
+    assert(distance(marked[0].color, paper) > standsOut, `${name}: the marked two are too pale`);
+    for (const other of others) {
+      assert(distance(marked[0].color, other.color) > standsOut, `${name}: the marked two don't stand out`);
+      assert(distance(other.color, paper) > isVisible, `${name}: an unmarked value can't be seen`);
+    }
+  }
+  const sizes = marked.map((mark) => (isShades ? 100 - lab(mark.color)[0] : mark.area));
+  return (100 * Math.min(...sizes)) / Math.max(...sizes);
+}
+
+async function play({ send, run, until }) {
+  await send("Emulation.setDeviceMetricsOverride", { width: 1100, height: 800, deviceScaleFactor: pixelRatio, mobile: false });
+  await send("Page.addScriptToEvaluateOnNewDocument", {
+    source: `localStorage.setItem("game", '{"seed":7,"guesses":[],"is_playing":true}')`,
+  });
+  await send("Page.navigate", { url: `http://127.0.0.1:${server.address().port}/` });
+
+  const topics = new Set();
+  for (const scheme of ["light", "dark"]) {
+    await send("Emulation.setEmulatedMedia", { features: [{ name: "prefers-color-scheme", value: scheme }] });
+    for (let chart = 1; chart <= 30; chart++) {
+      await until(`document.querySelector(".count")?.textContent === "Chart ${chart} of 30"`);
+      await run(`document.getAnimations().forEach((animation) => animation.finish())`);
+      const name = await run(`document.querySelector(".chart").getAttribute("class")`);
+      const box = await run(`document.querySelector(".chart").getBoundingClientRect().toJSON()`);
+      const frame = Object.fromEntries(["x", "y", "width", "height"].map((side) => [side, Math.round(box[side])]));
+      const { data } = await send("Page.captureScreenshot", { clip: { ...frame, scale: 1 }, optimizeForSpeed: true });
+      const measured = await run(`(${measureMarks})("${data}", ${JSON.stringify(frame)}, ${pixelRatio})`);
+      const percent = readChart(`${scheme} ${chart}, ${name}`, measured);
+      console.log(`${scheme} ${chart}, ${name}: ${percent.toFixed(2)}%`);
+      if (!name.includes("form-shades")) topics.add(name.match(/topic-\w+/)[0]);
+
+      await run(`document.querySelector("#guess").focus()`);
+      await send("Input.insertText", { text: `${Math.round(percent)}` });
+      await until(`!document.querySelector("form .primary").disabled`);
+      await run(`document.querySelector("form .primary").click()`);
+    }
+
+    await until(`document.querySelector(".guess") !== null`);
+    const guesses = await run(`[...document.querySelectorAll(".guess")].map((it) => [it.ariaLabel, it.textContent])`);
+    assert.equal(guesses.length, scheme === "light" ? 30 : 60);
+    assert.deepEqual(guesses.filter(([, text]) => !text.endsWith("exact")), [], "the pixels show every ratio exactly");
+    await run(`document.querySelector("header .primary").click()`);
+  }
+  assert.equal(topics.size, 6, "every topic's color was tried");
+}
+
+// Speaks the DevTools protocol to a new tab, over Chromium's pipe.
+async function openTab(chromium) {
+  const waiting = new Map();
+  let unread = "", lastId = 0, sessionId;
+  chromium.stdio[4].setEncoding("utf8").on("data", (text) => {
+    const messages = (unread + text).split("\0");
+    unread = messages.pop();
+    for (const message of messages.map((it) => JSON.parse(it))) waiting.get(message.id)?.(message);
+  });
+  const send = (method, params) =>
+    new Promise((resolve, reject) => {
+      waiting.set(++lastId, ({ result, error }) => (error ? reject(new Error(`${method}: ${error.message}`)) : resolve(result)));
+      chromium.stdio[3].write(`${JSON.stringify({ id: lastId, sessionId, method, params })}\0`);
+    });
+  async function run(expression) {
+    const reply = await send("Runtime.evaluate", { expression, awaitPromise: true, returnByValue: true });
+    assert(!reply.exceptionDetails, reply.result.description);
+    return reply.result.value;
+  }
+  async function until(condition) {
+    for (const deadline = Date.now() + 30_000; !(await run(condition)); ) {
+      assert(Date.now() < deadline, `it never came true that ${condition}`);
+      await new Promise((resolve) => setTimeout(resolve, 10));
+    }
+  }
+  const { targetId } = await send("Target.createTarget", { url: "about:blank" });
+  ({ sessionId } = await send("Target.attachToTarget", { targetId, flatten: true }));
+  await send("Page.enable");
+  return { send, run, until };
+}
+
+const types = { ".html": "text/html", ".js": "text/javascript", ".css": "text/css", ".svg": "image/svg+xml" };
+const server = http.createServer((request, response) => {
+  const file = path.join(process.env.SITE, request.url === "/" ? "index.html" : path.normalize(request.url));
+  if (!fs.existsSync(file)) return response.writeHead(404).end();
+  response.writeHead(200, { "content-type": types[path.extname(file)] ?? "" }).end(fs.readFileSync(file));
+});
+await once(server.listen(0, "127.0.0.1"), "listening");
+
+// Chromium's sandbox won't start for root. It only ever loads this site.
+const profile = fs.mkdtempSync(path.join(os.tmpdir(), "pixels-"));
+const flags = ["--headless", "--remote-debugging-pipe", "--force-color-profile=srgb", `--user-data-dir=${profile}`];
+if (process.getuid() === 0) flags.push("--no-sandbox");
+const chromium = spawn(process.env.CHROME_PATH ?? "chromium", flags, {
+  stdio: ["ignore", "ignore", "ignore", "pipe", "pipe"],
+  timeout: 300_000,
+});
+const exited = once(chromium, "exit");
+try {
+  await Promise.race([openTab(chromium).then(play), exited.then(() => assert.fail("Chromium stopped early"))]);
+} finally {
+  chromium.kill();
+  await exited;
+  server.close();
+  fs.rmSync(profile, { recursive: true, force: true, maxRetries: 10 });
+}
