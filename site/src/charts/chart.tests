@@ -1,4 +1,5 @@
 import test_tabs { css, open_tab }
+import ../player { guess, start_known_game }
 import ../ruler { number, numbers, percentages, sizes }
 
 with test_tabs
@@ -61,4 +62,22 @@ test "each of the pie's tags is by the middle of its slice" {
 test "in a real browser, a balloon for 40% covers 40% of the area" {
   boxes = open_tab("/").bounding_boxes(css(".form-balloons .mark.marked"))
   expect percentages(boxes.map(box => box.width * box.height)) == [40, 100]
+}
+
+test "the slices make a whole pie" {
+  expect sizes(open_tab("/"), ".form-slices", ".mark").sum().is_near(360.0, 0.01)
+}
+
+test "the shades' key runs from white at zero to the darkest shade" {
+  tab = open_tab("/")
+  expect number(tab, ".key stop:first-child", "offset") == 0.0
+  expect number(tab, ".key stop:first-child", "stop-color") == 100.0
+  expect number(tab, ".key stop:last-child", "offset") == 1.0
+  expect numbers(tab, ".key stop:last-child", "stop-color")
+    == numbers(tab, ".form-shades :nth-child(5 of .mark)", "fill")
+
+  // The first screen is too small for the key's words. The known game's second chart has shades.
+  quiz = start_known_game()
+  guess(quiz, 50)
+  expect quiz.texts(css(".key .note")) == ["0", "more"]
 }

@@ -1,5 +1,5 @@
 import test_tabs { css, role }
-import ../player { finish_known_game, play_set, start_known_game, text_of }
+import ../player { finish_known_game, flawed_eye, play_set, start_known_game, text_of }
 import ../ruler { marked_ratio, number, numbers, percentages, sizes }
 
 with test_tabs
@@ -58,6 +58,8 @@ test "misses that no curve explains aren't called a bend" {
   tab = start_known_game()
   play_set(tab, (_, ratio) => if ratio is 19 | 38 | 79 { ratio + 9 } else { ratio - 9 })
   expect text_of(tab, ".explanation h3") == "With shades, no steady bend explains your misses."
+  expect tab.has_text(css(".explanation"), "The curve is a loose fit")
+  expect not finish_known_game().has_text(css(".explanation"), "The curve is a loose fit")
 }
 
 test "guessing 0 or 100 every time still draws every form" {
@@ -78,4 +80,38 @@ test "a redrawn slice can be more than half the pie" {
   tab.store(:local, "game", "\{\"seed\":2,\"guesses\":[{zeros}],\"is_playing\":false}")
   tab.click(role(:tab, "Pie slices"))
   expect sizes(tab, ".seen .chart", ".mark").any(angle => angle > 180.0)
+}
+
+test "the outline starts where the smaller value does" {
+  tab = start_known_game()
+  play_set(tab, (_, ratio) => (ratio * ratio + 50) / 100)
+  for form in Form.all {
+    tab.click(role(:tab, form.title))
+    marked = sizes(tab, ".seen .chart", ".mark.marked")
+    smaller = ".seen :nth-child({if marked[0] < marked[1] { 1 } else { 2 }} of .mark.marked)"
+    outline = ".seen .outline"
+    match form {
+      :aligned | :stacked => {
+        feet = [smaller, outline].map(it => number(tab, it, "y") + number(tab, it, "height"))
+        expect feet[0].is_near(feet[1], 0.001)
+          and number(tab, smaller, "x") == number(tab, outline, "x")
+      }
+      :slices => expect numbers(tab, smaller, "d")[..4] == numbers(tab, outline, "d")[..4]
+      :balloons =>
+        expect numbers(tab, smaller, "transform")[..2] == numbers(tab, outline, "transform")[..2]
+      :shades => expect number(tab, smaller, "x") + number(tab, smaller, "width") / 2.0
+        == number(tab, outline, "cx")
+    }
+  }
+}
+
+// Alone, the first set would give a power of 1 and the second one of 0.5.
+test "the curve is fitted to every set's guesses" {
+  tab = start_known_game()
+  play_set(tab, (_, ratio) => ratio)
+  tab.click("Sharpen it with 30 more charts")
+  play_set(tab, (_, ratio) => flawed_eye("balloons", ratio))
+  expect text_of(tab, ".power b") == "0.72"
+  expect text_of(tab, ".example")
+    == "In this chart the truth was 24%, and you guessed 49%. The curve fitted to all 12 of your guesses puts it at 36%."
 }

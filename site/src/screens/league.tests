@@ -1,5 +1,5 @@
 import test_tabs { css }
-import ../player { finish_known_game, play_set, start, text_of }
+import ../player { finish_known_game, play_set, start, start_known_game, text_of }
 
 with test_tabs
 
@@ -37,4 +37,15 @@ test "the ranking's own bars start from zero, and are drawn to its axis" {
   expect tab.attribute(css("li:last-child .miss"), "width") == "72%"
   expect tab.attribute(css("li:last-child .whisker"), "x1") == "58.4%"
   expect tab.attribute(css("li:last-child .whisker"), "x2") == "85.6%"
+  expect tab.attribute(css("li:last-child :nth-child(1 of .cap)"), "x1") == "58.4%"
+  expect tab.attribute(css("li:last-child :nth-child(2 of .cap)"), "x1") == "85.6%"
+}
+
+// One miss of 2 in six is an average of 0.33, and a standard error of 0.33, which is rounded up.
+test "a whisker that's longer than its bar stops at zero" {
+  tab = start_known_game()
+  play_set(tab, (form, ratio) => if form == "shades" and ratio == 19 { 21 } else { ratio })
+  expect text_of(tab, "li:last-child .error") == "0.3 ± 0.4"
+  expect tab.attribute(css("li:last-child .whisker"), "x1") == "0%"
+  expect text_of(tab, "h1") == "It’s too close to call." and tab.count(css(".form p")) == 0
 }

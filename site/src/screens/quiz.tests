@@ -1,5 +1,6 @@
 import test_tabs { css, open_blank_tab, open_tab }
-import ../player { guess, start, text_of }
+import ../forms { Form }
+import ../player { guess, start, start_known_game, text_of }
 import ../ruler
 
 with test_tabs
@@ -138,4 +139,29 @@ test "a press in the middle of the slider guesses 50" {
   expect tab.value("Your guess") == "50"
   tab.press("enter")
   expect tab.is_visible("Chart 2 of 30") and tab.value("Slide to your guess") == "0"
+}
+
+test "no words or labels give a chart's answer away" {
+  tab = start_known_game()
+  for count in 1..=30 {
+    digits = tab.screen().bytes.map(byte => if byte.is_digit() { byte } else { ' ' })
+    numbers = digits.words().list().map(word => word.utf8_lossy())
+    expect Set.of(numbers) == Set.of<Text>(["{count}", "30", "0", "100"])
+    expect tab.count(css(".quiz :is(title, desc, [title])")) == 0
+
+    form = Form.from_name(ruler.form_of(tab, ".chart")) else panic("there's no such form")
+    (smaller, larger) = (text_of(tab, "h1 .smaller"), text_of(tab, "h1 .larger"))
+    expect tab.name_of(css(".chart")) == "{form.title}, with {smaller} and {larger} marked"
+    guess(tab, 50)
+  }
+}
+
+test "two players get different charts" {
+  ratios = ["hers", "his"].map(browser => {
+    tab = open_tab("/", browser: browser)
+    tab.click("Test my eyes")
+    ruler.percentages(ruler.sizes(tab, ".chart", ".mark"))
+  })
+
+  expect ratios[0] != ratios[1]
 }

@@ -1,5 +1,6 @@
-import test_tabs { css, role }
-import ../player { finish_known_game, text_of }
+import test_tabs { BrowserTab, css, role }
+import ../forms { Form }
+import ../player { finish_known_game, guess, play_set, start_known_game, text_of }
 import ../ruler
 
 with test_tabs
@@ -31,4 +32,38 @@ test "a guess opens the chart that it was made from" {
   expect ruler.marked_ratio(tab, "dialog .chart") == 54
   tab.press("escape")
   expect tab.count(role(:dialog)) == 0
+}
+
+// A chart's form and topic, and its amounts as they're drawn.
+fn drawing(tab: BrowserTab, chart: Str) -> (Text, List<Int>) {
+  classes = tab.attribute(css(chart), "class") else panic("there's no chart")
+  (classes.words().list().sorted().join(" "), ruler.percentages(ruler.sizes(tab, chart, ".mark")))
+}
+
+test "the results show the very charts that were asked, in a later set too" {
+  set_time_limit(120s)
+  tab = start_known_game()
+  play_set(tab, (_, _) => 100)
+  tab.click("Sharpen it with 30 more charts")
+  var asked = Map<(Text, Int), (Text, List<Int>)>()
+  for _ in 0..30 {
+    asked[(ruler.form_of(tab, ".chart"), ruler.marked_ratio(tab, ".chart"))] =
+      drawing(tab, ".chart")
+    guess(tab, 100)
+  }
+
+  expect asked.size == 30
+  for (name, ratio), chart in asked {
+    form = Form.from_name(name) else panic("there's no such form")
+    tab.click("{form.title} at {ratio}%: you guessed 100%")
+    expect drawing(tab, "dialog .chart") == chart
+    expect text_of(tab, "dialog .tag.smaller") == "{ratio}%"
+    tab.click("Close")
+  }
+
+  // Always guessing 100 makes the smallest ratio the example, and that's the second set's 14%.
+  for form in Form.all {
+    tab.click(role(:tab, form.title))
+    expect asked.get((form.name, 14)) == drawing(tab, ".drawn .chart")
+  }
 }
