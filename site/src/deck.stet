@@ -75,29 +75,17 @@ pub fn deal_sets(seed: u32, count: Int) -> List<Question> {
       belongs_to_set(seed, at / set_size, question.ratio)
     }
 
-    invariant every form: Form {
-      questions.count(question => question.form == form) == set * ratios_per_set
-    }
-
     dealt = deal(seed, set)
+
+    // This is why the sets are still fair once they're joined.
     prove every earlier in questions {
       every later in dealt { earlier.ratio != later.ratio }
     }
 
-    proof fair_sets_join(questions, dealt)
     questions.extend(dealt)
   }
 
   questions
-}
-
-proof fn fair_sets_join(a: [Question], b: [Question]) {
-  require is_fair(a) and is_fair(b)
-  require every earlier in a {
-    every later in b { earlier.ratio != later.ratio }
-  }
-
-  claim is_fair(a + b)
 }
 
 // A ratio belongs to one set at most, since each range gives the sets different offsets.

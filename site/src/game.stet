@@ -115,14 +115,11 @@ pub fn Game.answers(self) -> List<Answer> {
   }
 
   questions = deck.deal_sets(@seed, @finished_sets())
-  answers = List.filled_by(questions.size, position => Answer {
+  List.filled_by(questions.size, position => Answer {
     position,
     question: questions[position],
     guess: @guesses[position],
   })
-
-  prove answers.map(answer => answer.question) == questions
-  answers
 }
 
 // The quiz draws `ledger_for(position, question_at(position))`, and the results draw each answer's

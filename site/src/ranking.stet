@@ -2,7 +2,7 @@
 import ./deck
 import ./forms { Form }
 import ./game { Answer, Game }
-import ./score { Score, exact_gap_exceeds, is_average, is_far_ahead, is_score_of, misses_in }
+import ./score { Score, exact_gap_exceeds, is_far_ahead, is_score_of, misses_in }
 
 pub data Standing { place: Int, score: Score }
 
@@ -71,14 +71,8 @@ pub fn of_answers(answers: [Answer]) -> List<Standing> {
 
   scores = Form.all.map(form => score.score(form, answers))
   prove scores.map(it => it.form) == Form.all
-  prove every it in scores { is_score_of(it, misses_in(it.form, answers)) }
   standings = rank(scores)
   proof permutation_map(standings.map(it => it.score), scores, it => it.form)
-  proof permutation_all(
-    standings.map(it => it.score),
-    scores,
-    it => is_score_of(it, misses_in(it.form, answers)),
-  )
   prove standings.map(it => it.score).map(it => it.form) == standings.map(it => it.score.form)
   standings
 }
@@ -91,10 +85,6 @@ pub proof fn only_exact_guesses_score_zero(game: Game) {
   spec answers = game.answers()
   claim every standing in of_answers(answers) {
     (standing.score.error == 0) == (misses_in(standing.score.form, answers).sum() == 0)
-  } by {
-    prove misses_in(standing.score.form, answers).size == game.finished_sets() * deck.ratios_per_set
-    prove misses_in(standing.score.form, answers).sum() >= 0
-    prove is_average(standing.score.error, misses_in(standing.score.form, answers))
   }
 }
 

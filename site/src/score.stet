@@ -78,6 +78,7 @@ fn standard_error(misses: [Miss]) -> Size {
   root
 }
 
+// These two lemmas take the code's sum of squared distances to the formula in the claim.
 proof fn expand_squares(misses: [Miss], count: Int, total: Int) {
   claim misses.sum(miss => (count * miss - total) * (count * miss - total))
     == count * count * misses.sum(miss => miss * miss)
