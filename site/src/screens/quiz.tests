@@ -82,6 +82,31 @@ test "Back brings back the same chart, with its guess" {
   expect ruler.sizes(tab, ".chart", ".mark") == before
 }
 
+test "changing an earlier guess keeps the ones after it" {
+  tab = start()
+  for percent in [11, 22, 33, 44] { guess(tab, percent) }
+  for _ in 0..3 { tab.click("Back") }
+  guess(tab, 25)
+  for kept in ["33", "44"] {
+    expect tab.value("Your guess") == kept
+    tab.press("enter")
+  }
+
+  expect tab.is_visible("Chart 5 of 30") and tab.value("Your guess") == ""
+}
+
+test "a guess that she has gone back to outlasts a reload and a pause" {
+  tab = start()
+  guess(tab, 41)
+  tab.click("Back")
+  tab.reload()
+  expect tab.is_visible("Chart 1 of 30") and tab.value("Your guess") == "41"
+  tab.click("Pause")
+  expect tab.is_visible("1 of 30 answered")
+  tab.click("Carry on")
+  expect tab.is_visible("Chart 1 of 30") and tab.value("Your guess") == "41"
+}
+
 test "a pause and a reload both keep the player's place" {
   tab = start()
   guess(tab, 10)
