@@ -76,6 +76,9 @@ pub fn Game.answer(edit self, position: Position, guess: Guess) {
 
 // Takes back the latest guess, and returns it.
 pub fn Game.take_back(edit self) -> Guess? {
+  // Going back loses no guess.
+  claim @guesses == old @guesses
+
   // A finished set has had its right answers shown, so its guesses stand.
   claim @finished_sets() == old @finished_sets()
   claim (result is none) == (old @guesses.size % set_size == 0)

@@ -1,5 +1,7 @@
+import json
 import test_tabs { css, open_blank_tab, open_tab }
 import ../forms { Form }
+import ../game { Game, Guess }
 import ../player { guess, start, start_known_game, text_of }
 import ../ruler
 
@@ -105,6 +107,44 @@ test "a guess that she has gone back to outlasts a reload and a pause" {
   expect tab.is_visible("1 of 30 answered")
   tab.click("Carry on")
   expect tab.is_visible("Chart 1 of 30") and tab.value("Your guess") == "41"
+}
+
+type Move = send(Guess) | back | type_unsent(Guess) | pause | reload | open_another_tab
+
+test "whatever she does, each chart keeps the last guess that was sent for it" (moves: [Move; 10]) {
+  set_time_limit(120s)
+  var tab = start_known_game(), sent: List<Int> = [11, 22], at = 2
+  for percent in sent { guess(tab, percent) }
+  for move in moves {
+    match move {
+      :send(percent) => {
+        guess(tab, percent)
+        if at < sent.size { sent[at] = percent } else { sent.push(percent) }
+        at += 1
+      }
+      :back => {
+        if at == 0 { continue }
+        tab.click("Back")
+        at -= 1
+      }
+      :type_unsent(percent) => {
+        tab.type("Your guess", "{percent}")
+        continue
+      }
+      :pause => {
+        tab.click("Pause")
+        tab.click(css(".primary"))
+      }
+      :reload => tab.reload()
+      :open_another_tab => tab = open_tab("/")
+    }
+
+    expect text_of(tab, ".count") == "Chart {at + 1} of 30"
+    expect tab.value("Your guess") == if at < sent.size { "{sent[at]}" } else { "" }
+    expect tab.count(css(".answered")) == sent.size
+    saved = json.decode<Game>(tab.stored(:local, "game") else "")
+    expect saved.seed == 7 and saved.guesses == sent
+  }
 }
 
 test "a pause and a reload both keep the player's place" {
