@@ -19,9 +19,13 @@ pub type Game {
   pub readonly seed: u32,
   pub readonly guesses: List<Guess>,
   pub readonly is_playing: Bool,
+  // How many questions the player has gone back from the first unanswered one.
+  pub readonly steps_back: Int = 0,
 }
   claim @guesses.size <= max_sets * set_size
   claim if @is_playing { @guesses.size < max_sets * set_size }
+  // A finished set has had its right answers shown, so there's no going back into it.
+  claim 0 <= @steps_back <= @guesses.size % set_size
 
 pub Game is Json
 
@@ -38,14 +42,14 @@ pub fn Game.answered_in_set(self) -> Int { @guesses.size % set_size }
 pub fn Game.has_more(self) -> Bool { @finished_sets() < max_sets }
 
 pub fn Game.play(edit self) {
-  claim @seed == old @seed and @guesses == old @guesses
+  claim @seed == old @seed and @guesses == old @guesses and @steps_back == old @steps_back
   claim @is_playing == (@guesses.size < max_sets * set_size)
 
   @is_playing = @has_more()
 }
 
 pub fn Game.pause(edit self) {
-  claim @seed == old @seed and @guesses == old @guesses and not @is_playing
+  claim identical(self, Game { ..old self, is_playing: false })
 
   @is_playing = false
 }
@@ -53,43 +57,57 @@ pub fn Game.pause(edit self) {
 // The position of the question that's waiting for an answer, if there is one.
 pub fn Game.asking(self) -> Position? {
   claim if result is some(position) {
-    @is_playing and position == @guesses.size
+    @is_playing and position == @guesses.size - @steps_back
   } else {
     not @is_playing
   }
 
-  if @is_playing { Position.of(@guesses.size) } else { none }
+  if @is_playing { Position.of(@guesses.size - @steps_back) } else { none }
 }
+
+// The guess that the waiting question already has, if the player has gone back to it.
+pub fn Game.standing_guess(self) -> Guess? { @guesses.get(try @asking()) }
 
 // A guess says which question it's for, so one that's sent twice, or from a tab that has fallen
 // behind, can't land on the next. Play stops at the end of each set.
 pub fn Game.answer(edit self, position: Position, guess: Guess) {
-  spec is_awaited = old @is_playing and position == old @guesses.size
-  claim if is_awaited { @guesses == old @guesses + [guess] } else { identical(self, old self) }
-  claim @seed == old @seed
-  claim if is_awaited { @is_playing == (@finished_sets() == old @finished_sets()) }
-
-  if @asking() != position { return }
-  @guesses.push(guess)
-  if @guesses.size % set_size == 0 { @is_playing = false }
-}
-
-// Takes back the latest guess, and returns it.
-pub fn Game.take_back(edit self) -> Guess? {
-  // Going back loses no guess.
-  claim @guesses == old @guesses
-
-  // A finished set has had its right answers shown, so its guesses stand.
-  claim @finished_sets() == old @finished_sets()
-  claim (result is none) == (old @guesses.size % set_size == 0)
-  claim if result is some(guess) {
-    @guesses + [guess] == old @guesses and @seed == old @seed and @is_playing == old @is_playing
+  spec is_awaited = old @is_playing and position == old @guesses.size - old @steps_back
+  claim if is_awaited {
+    @guesses.size == max(old @guesses.size, position + 1)
+      and @guesses[position] == guess
+      and @guesses.size - @steps_back == position + 1
   } else {
     identical(self, old self)
   }
 
-  if @answered_in_set() == 0 { return none }
-  @guesses.pop()
+  claim @seed == old @seed
+  claim if is_awaited { @is_playing == (@finished_sets() == old @finished_sets()) }
+
+  // No other guess is lost or changed, and nor is one whose right answer has been shown.
+  claim every at, earlier in old @guesses {
+    if at != position or at < old @finished_sets() * set_size { @guesses.get(at) == earlier }
+  }
+
+  if @asking() != position { return }
+  if @steps_back > 0 {
+    @guesses[position] = guess
+    @steps_back -= 1
+  } else {
+    @guesses.push(guess)
+    if @guesses.size % set_size == 0 { @is_playing = false }
+  }
+}
+
+// Asks the question before this one again, unless that's in a finished set.
+pub fn Game.go_back(edit self) {
+  // Going back loses no guess.
+  claim @guesses == old @guesses
+  claim @seed == old @seed and @is_playing == old @is_playing
+
+  spec starts_set = (old @guesses.size - old @steps_back) % set_size == 0
+  claim @steps_back == old @steps_back + if starts_set { 0 } else { 1 }
+
+  if @steps_back < @answered_in_set() { @steps_back += 1 }
 }
 
 pub fn Game.question_at(self, position: Position) -> Question {

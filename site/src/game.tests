@@ -26,11 +26,14 @@ test "a guess that's sent twice counts once" {
   expect game.guesses == [0, 1]
 }
 
-test "a guess can be taken back, unless its set is finished" {
-  var game = after_guessing(31)
-  expect game.take_back() == 30
-  expect game.take_back() is none
-  expect game.guesses.size == 30
+test "a guess can be changed, unless its set is finished" {
+  var game = after_guessing(32)
+  for _ in 0..3 { game.go_back() }
+  expect game.asking() == 30 and game.standing_guess() == 30
+  game.answer(29, 77)
+  game.answer(30, 88)
+  game.answer(30, 99)
+  expect game.guesses[29..] == [29, 88, 31] and game.asking() == 31
 }
 
 test "part of a set isn't scored" {
@@ -43,6 +46,15 @@ test "a saved game that couldn't have been played isn't read" {
   expect json.try_decode<Game>(`{"seed":1,"guesses":[101],"is_playing":true}`) is none
   overrun = json.encode(after_guessing(90)).replace("false", "true")
   expect json.try_decode<Game>(overrun) is none
+  for (count, steps) in [(3, -1), (3, 4), (30, 1), (31, 2)] {
+    astray = json.encode(after_guessing(count)).replace(`"steps_back":0`, "\"steps_back\":{steps}")
+    expect json.try_decode<Game>(astray) is none
+  }
+}
+
+test "a game that was saved with no steps_back is read" {
+  expect json.try_decode<Game>(`{"seed":5,"guesses":[0,1,2],"is_playing":true}`)
+    == after_guessing(3)
 }
 
 test "a guess is a whole number from 0 to 100" {

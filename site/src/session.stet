@@ -3,14 +3,16 @@ import storage
 import widgets/dialog
 import ./game { Game, Position, parse_guess }
 
-live saved = storage.slot("game", Game(0), on.outside_change: @typed = "")
+live saved = storage.slot("game", Game(0), on.outside_change: @draft = none)
 
 pub live current = @saved.value
 
-pub var typed = ""
+// Until the player types or slides, the field shows any guess that the chart already has.
+var draft: Text? = none
+pub live typed: Text = @draft else (@current.standing_guess().map(guess => "{guess}") else "")
 pub live guess = parse_guess(@typed)
 
-pub fn set_typed(text: Str) { @typed = text }
+pub fn set_typed(text: Str) { @draft = text }
 
 // Carries on from the last answer. A game that has none yet gets new charts.
 pub fn play() {
@@ -20,7 +22,7 @@ pub fn play() {
     game.play()
   })
 
-  @typed = ""
+  @draft = none
 }
 
 pub action start_over() {
@@ -45,11 +47,10 @@ pub fn answer(position: Position) {
   // Another tab may have just started a game with other charts.
   seed = @current.seed
   @saved.change(game => if game.seed == seed { game.answer(position, sent) })
-  @typed = ""
+  @draft = none
 }
 
-// The earlier guess goes back in the field, to be changed or sent again.
 pub fn go_back() {
-  earlier = @saved.change(game => game.take_back()) else return
-  @typed = "{earlier}"
+  @saved.change(game => game.go_back())
+  @draft = none
 }

@@ -4,10 +4,10 @@ header { display: flex; align-items: center; gap: clamp(0.5rem, 2vw, 1.5rem) }
 
 .bunting { display: flex; flex: 1; gap: clamp(1px, 0.4vw, 5px); border-top: 1.5px solid #8d8577 }
 .bunting span { flex: 1; aspect-ratio: 1; background: white; clip-path: polygon(0 0, 100% 0, 50% 100%); transition: background 0.3s }
-.bunting .current { background: var(--sun) }
 .bunting .answered { background: #dd4436 }
 .bunting .answered:nth-child(3n + 2) { background: #2470d0 }
 .bunting .answered:nth-child(3n) { background: #12897f }
+.bunting span.current, .bunting span.current.answered { background: var(--sun) }
 
 .sheet { display: grid; grid-template-columns: minmax(0, 5fr) minmax(0, 3fr); gap: 1rem 2.5rem; align-items: center; padding: clamp(0.75rem, 3vw, 2rem) }
 figure { margin: 0; animation: arrive 0.25s }

@@ -12,7 +12,7 @@ pub view Quiz(position: Position) {
   live tag = if session.guess is some(guess) { "{guess}%" } else { "?" }
 
   <main class="quiz">
-    <Progress answered={position % set_size}/>
+    <Progress current={position % set_size} answered={session.current.answered_in_set()}/>
     <div class="paper sheet">
       <figure key={position}>
         <figcaption>{@ledger.topic.title}</figcaption>
@@ -23,12 +23,12 @@ pub view Quiz(position: Position) {
   </main>
 }
 
-view Progress(answered: Int) {
+view Progress(current: Int, answered: Int) {
   <header>
-    <p class="count" role="status">"Chart {answered + 1} of {set_size}"</p>
+    <p class="count" role="status">"Chart {current + 1} of {set_size}"</p>
     <div class="bunting" aria-hidden="true">
       for at in 0..set_size {
-        <span class.answered={at < answered} class.current={at == answered}></span>
+        <span class.answered={at < answered} class.current={at == current}></span>
       }
     </div>
     <button class="ghost" on.click={session.pause()}><Icon name={icons.pause}/>"Pause"</button>
