@@ -49,3 +49,19 @@ test "a whisker that's longer than its bar stops at zero" {
   expect tab.attribute(css("li:last-child .whisker"), "x1") == "0%"
   expect text_of(tab, "h1") == "It’s too close to call." and tab.count(css(".form p")) == 0
 }
+
+// She types 8 for 87 once. That gives balloons the most error, and a whisker that reaches zero.
+test "one slip doesn't make clear differences too close to call" {
+  tab = start_known_game()
+  play_set(tab, (form, ratio) => match form {
+    "aligned" => ratio + 1
+    "stacked" => ratio + 5
+    "slices" => ratio - 8
+    "shades" => ratio - 11
+    else => if ratio == 87 { 8 } else { ratio }
+  })
+
+  expect text_of(tab, ".error") == "1.0 ± 0.0 | 5.0 ± 0.0 | 8.0 ± 0.0 | 11.0 ± 0.0 | 13.2 ± 13.2"
+  expect tab.texts(css(".form p"))[0] == "Clearly ahead of stacked bars, pie slices and shades"
+  expect text_of(tab, "h1") == "You read aligned bars better than shades."
+}
