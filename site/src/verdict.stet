@@ -41,13 +41,15 @@ fn finding(standings: [Standing]) -> Finding {
 }
 
 // Forms that are singled out are far from every form that isn't. It's only too close to call if
-// there's one place, and even its ends can't be told apart.
+// no two forms can be told apart.
 spec fn is_borne_out(found: Finding, standings: [Standing]) -> Bool {
   match found {
     :flawless => every it in standings { it.score.error == 0 }
     :too_close => standings.size >= 2
       and (every it in standings { it.place == 1 })
-      and not is_far_ahead(standings[0].score, standings[standings.size - 1].score)
+      and every a in standings {
+        every b in standings { not is_far_ahead(a.score, b.score) }
+      }
     :reads_better(better, worse) =>
       standings.has(better) and standings.has(worse) and is_far_ahead(better.score, worse.score)
     :reads_best(named) => is_some_of(named, standings) and every a in named {

@@ -57,7 +57,9 @@ fn named_in(words: Str) -> List<Form> {
     .sorted_by(form => words.lower_ascii().find_bytes(form.in_prose()) else 0)
 }
 
-test "no sentence parts two forms whose whiskers touch" (pairs: [(Tenths, Tenths); 5]) {
+test "the words part no forms whose whiskers touch, and deny no clear gap" (
+  pairs: [(Tenths, Tenths); 5],
+) {
   scores = pairs.map(((error, scatter)) => (3 * error, scatter / 2))
   standings = scattered(scores)
   clear_of = Form.all.map(a => Form.all.filter(b => {
@@ -78,6 +80,9 @@ test "no sentence parts two forms whose whiskers touch" (pairs: [(Tenths, Tenths
   }
 
   words = headline(standings)
+  expect (words == "It’s too close to call.")
+    == (clear_of.all(beaten => beaten.is_empty()) and scores.any(it => it.0 > 0))
+
   named = named_in(words)
   others = Form.all.filter(form => not named.has(form))
   (ahead, behind) = if words.contains("better than") {
