@@ -29,11 +29,14 @@ fn finding(standings: [Standing]) -> Finding {
   [best, .., worst] = standings else panic("there's nothing to compare")
   if worst.score.error == 0 { return :flawless }
   if worst.place == 1 {
-    return if best.score.clearly_beats(worst.score) {
-      :reads_better(best, worst)
-    } else {
-      :too_close
+    // The two ends may be too scattered to tell apart, when forms between them aren't.
+    for better in standings {
+      if standings.last_where(other => better.score.clearly_beats(other.score)) is some(worse) {
+        return :reads_better(better, worse)
+      }
     }
+
+    return :too_close
   }
 
   last = sharing(standings, worst.place)
