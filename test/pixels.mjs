@@ -15,6 +15,22 @@ const pixelRatio = 3;
 const standsOut = 40;
 const isVisible = 8;
 
+// How a browser may be set. The last two repaint a page in colors that it didn't ask for.
+const settings = {
+  "light": { scheme: "light" },
+  "dark": { scheme: "dark" },
+  "forced dark": { scheme: "dark", darkensPages: true },
+  "high contrast": { scheme: "dark", forcedColors: "active" },
+};
+
+async function setBrowser(send, setting) {
+  const { scheme, darkensPages = false, forcedColors = "none" } = settings[setting];
+  await send("Emulation.setAutoDarkModeOverride", { enabled: darkensPages });
+  await send("Emulation.setEmulatedMedia", {
+    features: [{ name: "prefers-color-scheme", value: scheme }, { name: "forced-colors", value: forcedColors }],
+  });
+}
+
 // Runs in the page. It gives each mark's painted color and area, and the color just beside it.
 async function measureMarks(png, frame, pixelRatio) {
   const image = await createImageBitmap(new Blob([Uint8Array.from(atob(png), (c) => c.charCodeAt(0))]));
@@ -107,9 +123,12 @@ async function play({ send, run, until }) {
   await send("Page.navigate", { url: `http://127.0.0.1:${server.address().port}/` });
 
   const topics = new Set();
-  for (const scheme of ["light", "dark"]) {
-    await send("Emulation.setEmulatedMedia", { features: [{ name: "prefers-color-scheme", value: scheme }] });
+  for (const [set, taken] of [["light"], ["dark"], ["forced dark", "high contrast"]].entries()) {
+    if (set > 0) await run(`document.querySelector("header .primary").click()`);
     for (let chart = 1; chart <= 30; chart++) {
+      // The settings take turns by runs of five, each of which has every form.
+      const setting = taken[Math.floor((chart - 1) / 5) % taken.length];
+      await setBrowser(send, setting);
       await until(`document.querySelector(".count")?.textContent === "Chart ${chart} of 30"`);
       await run(`document.getAnimations().forEach((animation) => animation.finish())`);
       const name = await run(`document.querySelector(".chart").getAttribute("class")`);
@@ -117,8 +136,8 @@ async function play({ send, run, until }) {
       const frame = Object.fromEntries(["x", "y", "width", "height"].map((side) => [side, Math.round(box[side])]));
       const { data } = await send("Page.captureScreenshot", { clip: { ...frame, scale: 1 }, optimizeForSpeed: true });
       const measured = await run(`(${measureMarks})("${data}", ${JSON.stringify(frame)}, ${pixelRatio})`);
-      const percent = readChart(`${scheme} ${chart}, ${name}`, measured);
-      console.log(`${scheme} ${chart}, ${name}: ${percent.toFixed(2)}%`);
+      const percent = readChart(`${setting} ${chart}, ${name}`, measured);
+      console.log(`${setting} ${chart}, ${name}: ${percent.toFixed(2)}%`);
       if (!name.includes("form-shades")) topics.add(name.match(/topic-\w+/)[0]);
 
       await run(`document.querySelector("#guess").focus()`);
@@ -129,9 +148,8 @@ async function play({ send, run, until }) {
 
     await until(`document.querySelector(".guess") !== null`);
     const guesses = await run(`[...document.querySelectorAll(".guess")].map((it) => [it.ariaLabel, it.textContent])`);
-    assert.equal(guesses.length, scheme === "light" ? 30 : 60);
+    assert.equal(guesses.length, 30 * (set + 1));
     assert.deepEqual(guesses.filter(([, text]) => !text.endsWith("exact")), [], "the pixels show every ratio exactly");
-    await run(`document.querySelector("header .primary").click()`);
   }
   assert.equal(topics.size, 6, "every topic's color was tried");
 }
