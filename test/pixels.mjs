@@ -115,12 +115,69 @@ function readChart(name, { marks, paper }) {
   return (100 * Math.min(...sizes)) / Math.max(...sizes);
 }
 
-async function play({ send, run, until }) {
-  await send("Emulation.setDeviceMetricsOverride", { width: 1100, height: 800, deviceScaleFactor: pixelRatio, mobile: false });
-  await send("Page.addScriptToEvaluateOnNewDocument", {
-    source: `localStorage.setItem("game", '{"seed":7,"guesses":[],"is_playing":true}')`,
+async function openGame({ send, run, until }, game) {
+  const { identifier } = await send("Page.addScriptToEvaluateOnNewDocument", {
+    source: `localStorage.setItem("game", '${JSON.stringify(game)}')`,
   });
+  await run(`window.isOld = true`);
   await send("Page.navigate", { url: `http://127.0.0.1:${server.address().port}/` });
+  await until(`!window.isOld && document.querySelector("main") !== null`);
+  await send("Page.removeScriptToEvaluateOnNewDocument", { identifier });
+}
+
+// Runs in the page. It gives the average color of each cell of a grid over the picture.
+async function cellColors(png, columns, rows) {
+  const image = await createImageBitmap(new Blob([Uint8Array.from(atob(png), (c) => c.charCodeAt(0))]), {
+    resizeWidth: columns,
+    resizeHeight: rows,
+    resizeQuality: "high",
+  });
+  const canvas = new OffscreenCanvas(columns, rows).getContext("2d");
+  canvas.drawImage(image, 0, 0);
+  const { data } = canvas.getImageData(0, 0, columns, rows);
+  return Array.from({ length: columns * rows }, (_, at) => [...data.slice(4 * at, 4 * at + 3)]);
+}
+
+// Whatever is read by eye has to look the same however the browser is set. That's the slider, and
+// every drawing but the icons and the bunch of balloons, which are decoration.
+async function compareSettings(tab) {
+  const { send, run, until } = tab;
+  const finished = { seed: 7, guesses: Array(30).fill(50), is_playing: false };
+  const screens = [
+    ["welcome", { seed: 7, guesses: [], is_playing: false }, "main", 5],
+    ["quiz", { seed: 7, guesses: [50], is_playing: true }, "main", 2],
+    ["results", finished, "main", 9],
+    ["second look", finished, "dialog[open]", 1, ".guess"],
+  ];
+  await send("Emulation.setDeviceMetricsOverride", { width: 1100, height: 2400, deviceScaleFactor: 1, mobile: false });
+  for (const [screen, game, within, count, opener] of screens) {
+    await openGame(tab, game);
+    if (opener) await run(`document.querySelector("${opener}").click()`);
+    await until(`document.querySelector("${within}") !== null`);
+    const inLight = [];
+    for (const setting of Object.keys(settings)) {
+      await setBrowser(send, setting);
+      await run(`document.getAnimations().forEach((animation) => animation.cancel())`);
+      const boxes = await run(`[...document.querySelectorAll("${within} :is(svg:not(.bunch), [type=range])")]
+        .map((it) => it.getBoundingClientRect().toJSON()).filter((box) => box.width > 50)`);
+      assert.equal(boxes.length, count, `${screen}: every drawing is found`);
+      for (const [at, { x, y, width, height }] of boxes.entries()) {
+        const clip = { x: x + 1, y: y + 1, width: width - 2, height: height - 2, scale: 1 };
+        const { data } = await send("Page.captureScreenshot", { clip, optimizeForSpeed: true });
+        const cells = await run(`(${cellColors})("${data}", 12, ${height > 50 ? 8 : 1})`);
+        inLight[at] ??= cells;
+        const change = Math.max(...cells.map((color, cell) => distance(color, inLight[at][cell])));
+        console.log(`${setting}, ${screen}, drawing ${at + 1}: changed by ${change.toFixed(1)}`);
+        assert(change < isVisible, `${setting}, ${screen}: drawing ${at + 1} has changed color`);
+      }
+    }
+  }
+}
+
+async function play(tab) {
+  const { send, run, until } = tab;
+  await send("Emulation.setDeviceMetricsOverride", { width: 1100, height: 800, deviceScaleFactor: pixelRatio, mobile: false });
+  await openGame(tab, { seed: 7, guesses: [], is_playing: true });
 
   const topics = new Set();
   for (const [set, taken] of [["light"], ["dark"], ["forced dark", "high contrast"]].entries()) {
@@ -203,7 +260,11 @@ const chromium = spawn(process.env.CHROME_PATH ?? "chromium", flags, {
 });
 const exited = once(chromium, "exit");
 try {
-  await Promise.race([openTab(chromium).then(play), exited.then(() => assert.fail("Chromium stopped early"))]);
+  const checked = openTab(chromium).then(async (tab) => {
+    await compareSettings(tab);
+    await play(tab);
+  });
+  await Promise.race([checked, exited.then(() => assert.fail("Chromium stopped early"))]);
 } finally {
   chromium.kill();
   await exited;
