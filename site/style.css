@@ -12,6 +12,15 @@
   --font-heading: "Iowan Old Style", "Palatino Linotype", Palatino, Georgia, "Liberation Serif", serif;
 }
 
+/* Shades are judged against white. Without `only`, a browser may darken a light page by itself. */
+:root, .page { color-scheme: only light }
+
+/* A high-contrast theme recolors the words and controls, but what's read by eye keeps its paper. */
+@media (forced-colors: active) {
+  .chart, .plot, .curve, .slider { forced-color-adjust: none; background: white; box-shadow: 0 0 0 2px white }
+  .plot { box-shadow: -0.5rem 0 white, 0.5rem 0 white }
+}
+
 body { background: var(--cream) }
 p { margin: 0 }
 h1, h2, h3 { font-family: var(--font-heading); text-wrap: balance }
