@@ -4,6 +4,6 @@ stet 56 sha384:658c0ceddce032c2ec93ad0d6c2df790ca35b82e3f3ce2910de0543e517042ed5
 limits site
   may connect to self
   // A player's guesses stay in her browser.
-  nobody may use Http, Nav, Dom.load, Dom.link
+  nobody may use Http, Nav, Dom.load, Dom.link, Cookies, Peers, Messages, Share, ServiceWorker, AnyScript
 
 ui site/
