@@ -14,7 +14,7 @@ pub live guess = parse_guess(@typed)
 
 pub fn set_typed(text: Str) { @draft = text }
 
-// Carries on from the last answer. A game that has none yet gets new charts.
+// Carries on where the player left off. A game that has no guesses yet gets new charts.
 pub fn play() {
   seed = u32(Random.below(1 << 32))
   @saved.change(game => {
