@@ -1,5 +1,6 @@
 // Plays the page as a person would.
 import test_tabs { BrowserTab, css, open_tab }
+import ./forms { Form }
 import ./ruler
 
 pub fn start() -> BrowserTab {
@@ -43,5 +44,19 @@ pub fn flawed_eye(form: Str, ratio: Int) -> Int {
 pub fn finish_known_game() -> BrowserTab {
   tab = start_known_game()
   play_set(tab, flawed_eye)
+  tab
+}
+
+// Finishes the game of seed 11. Each form, in the usual order, has a list of how many points too
+// high its guesses are, from the smallest ratio to the largest.
+pub fn finish_too_high(points: [[Int; 6]; 5]) -> BrowserTab {
+  tab = open_tab("/")
+  tab.store(:local, "game", `{"seed":11,"guesses":[],"is_playing":true}`)
+  play_set(tab, (name, ratio) => {
+    form = Form.from_name(name) else panic("there's no such form")
+    at = [13, 30, 45, 55, 77, 91].find(ratio) else panic("seed 11 has no such ratio")
+    ratio + points[Int(form)][at]
+  })
+
   tab
 }

@@ -6,6 +6,31 @@ import ./score { Score, exact_gap_exceeds, is_far_ahead, is_score_of, misses_in 
 
 pub data Standing { place: Int, score: Score }
 
+// Within a shared place it takes twice the scatter, since among five forms luck alone often puts
+// some pair further apart than their scatter.
+pub spec fn is_clearly_ahead(a: Standing, b: Standing) -> Bool {
+  a.place < b.place
+    or (a.place == b.place
+      and b.score.error - a.score.error > 2 * (a.score.scatter + b.score.scatter))
+}
+
+pub fn Standing.clearly_beats(self, other: Standing) -> Bool {
+  claim result == is_clearly_ahead(self, other)
+
+  if @place != other.place { return @place < other.place }
+  other.score.error - @score.error > 2 * (@score.scatter + other.score.scatter)
+}
+
+// Nobody is steered toward a form that she read worse, or whose whisker touches the other's.
+pub proof fn clearly_ahead_exceeds_scatter(standings: [Standing]) {
+  require is_ranking(standings)
+  claim every a in standings {
+    every b in standings {
+      if a.clearly_beats(b) { is_far_ahead(a.score, b.score) and not b.clearly_beats(a) }
+    }
+  }
+}
+
 pub spec fn is_ranking(standings: [Standing]) -> Bool {
   is_in_order(standings) and parts_no_close_pair(standings) and parts_where_it_can(standings)
 }
@@ -88,8 +113,8 @@ pub proof fn only_exact_guesses_score_zero(game: Game) {
   }
 }
 
-// "Too close to call" doesn't carry over: A may be close to B, and B to C, while A clearly beats C.
-// Any line through those three would part a close pair, so they all share a place.
+// "Too close to call" doesn't carry over: A may be close to B, and B to C, while A is far ahead of
+// C. Any line through those three would part a close pair, so they all share a place.
 pub fn rank(scores: [Score]) -> List<Standing> {
   claim is_permutation(result.map(standing => standing.score), scores)
   claim is_in_order(result)
@@ -123,7 +148,7 @@ fn line_above(sorted: [Score], at: Size) -> Size {
   line
 }
 
-// Whether every form above the line clearly beats every form below it.
+// Whether every form above the line is far ahead of every form below it.
 fn is_clear_line(sorted: [Score], line: Size) -> Bool {
   require line <= sorted.size
   claim never panics
@@ -131,5 +156,5 @@ fn is_clear_line(sorted: [Score], line: Size) -> Bool {
     every b in sorted[line..] { is_far_ahead(a, b) }
   }
 
-  sorted[..line].all(above => sorted[line..].all(below => above.clearly_beats(below)))
+  sorted[..line].all(above => sorted[line..].all(below => above.is_far_ahead_of(below)))
 }

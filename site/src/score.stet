@@ -104,7 +104,7 @@ fn root_rounded_up(numerator: Size, denominator: Size) -> Size {
 }
 
 // Whether the other form's error is greater by more than the scatter of both together.
-pub fn Score.clearly_beats(self, other: Score) -> Bool {
+pub fn Score.is_far_ahead_of(self, other: Score) -> Bool {
   claim result == is_far_ahead(self, other)
 
   other.error - @error > @scatter + other.scatter

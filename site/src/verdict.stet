@@ -1,6 +1,5 @@
-// Puts a ranking into words. They never part two forms that the ranking can't tell apart.
-import ./ranking { Standing, is_ranking }
-import ./score { is_far_ahead }
+// Puts a ranking into words. They never set two forms apart unless one is clearly ahead.
+import ./ranking { Standing, is_clearly_ahead, is_ranking }
 
 // What the headline says, before it's worded.
 type Finding =
@@ -30,8 +29,12 @@ fn finding(standings: [Standing]) -> Finding {
   if worst.score.error == 0 { return :flawless }
   if worst.place == 1 {
     // The two ends may be too scattered to tell apart, when forms between them aren't.
-    for better in standings {
-      if standings.last_where(other => better.score.clearly_beats(other.score)) is some(worse) {
+    for at, better in standings {
+      invariant every a in standings[..at] {
+        every b in standings { not is_clearly_ahead(a, b) }
+      }
+
+      if standings.last_where(other => better.clearly_beats(other)) is some(worse) {
         return :reads_better(better, worse)
       }
     }
@@ -43,25 +46,31 @@ fn finding(standings: [Standing]) -> Finding {
   if last.size > 2 { :reads_best(sharing(standings, best.place)) } else { :fools_most(last) }
 }
 
-// Forms that are singled out are far from every form that isn't. It's only too close to call if
-// no two forms can be told apart.
+// Forms that are singled out are clearly ahead of, or behind, every form that isn't. It's only too
+// close to call if no form is clearly ahead of another.
 spec fn is_borne_out(found: Finding, standings: [Standing]) -> Bool {
   match found {
     :flawless => every it in standings { it.score.error == 0 }
     :too_close => standings.size >= 2
       and (every it in standings { it.place == 1 })
       and every a in standings {
-        every b in standings { not is_far_ahead(a.score, b.score) }
+        every b in standings { not is_clearly_ahead(a, b) }
       }
     :reads_better(better, worse) =>
-      standings.has(better) and standings.has(worse) and is_far_ahead(better.score, worse.score)
+      (every it in standings { it.place == 1 }) and is_first_clear_pair(better, worse, standings)
     :reads_best(named) => is_some_of(named, standings) and every a in named {
-      every b in standings { named.has(b) or is_far_ahead(a.score, b.score) }
+      every b in standings { named.has(b) or is_clearly_ahead(a, b) }
     }
     :fools_most(named) => is_some_of(named, standings) and every b in named {
-      every a in standings { named.has(a) or is_far_ahead(a.score, b.score) }
+      every a in standings { named.has(a) or is_clearly_ahead(a, b) }
     }
   }
+}
+
+// The first form that's clearly ahead of any, and the last one that it's clearly ahead of.
+spec fn is_first_clear_pair(better: Standing, worse: Standing, standings: [Standing]) -> Bool {
+  standings.first_where(a => any b in standings { is_clearly_ahead(a, b) }) == better
+    and standings.last_where(b => is_clearly_ahead(better, b)) == worse
 }
 
 // Some of them, but neither none nor all.
@@ -93,8 +102,8 @@ pub fn place(standings: [Standing], standing: Standing) -> Text {
 
 // Forms that share a place through a chain of close calls may still differ clearly, two by two.
 pub fn comparison(standings: [Standing], standing: Standing) -> Text? {
-  // It names just the forms that this one is far ahead of.
-  spec behind = standings.filter(other => is_far_ahead(standing.score, other.score))
+  // It names just the forms that this one is clearly ahead of.
+  spec behind = standings.filter(other => is_clearly_ahead(standing, other))
   claim (result is none) == (behind.size == 0)
   claim if result is some(words) {
     words
@@ -105,7 +114,7 @@ pub fn comparison(standings: [Standing], standing: Standing) -> Text? {
       }
   }
 
-  beaten = standings.filter(other => standing.score.clearly_beats(other.score))
+  beaten = standings.filter(other => standing.clearly_beats(other))
   if beaten.is_empty() { return none }
   if beaten.size == standings.size - 1 { return "Clearly ahead of all the rest" }
   "Clearly ahead of {in_prose(beaten)}"

@@ -1,4 +1,7 @@
+import random
+import ./deck
 import ./forms { Form }
+import ./helpers { answers_for }
 import ./score { Score }
 
 // The errors go to the forms in their usual order, and each has a scatter of 0.6 points.
@@ -25,7 +28,7 @@ test "a chain of close calls has no winner, though its ends are told apart" {
   expect headline(standings) == "You read aligned bars better than shades."
   expect summary(standings).starts_with("Your average miss runs from 1.0 to 5.0 points, but")
   expect standings.map(it => place(standings, it)) == ["=1", "=1", "=1", "=1", "=1"]
-  expect comparison(standings, standings[0]) == "Clearly ahead of pie slices, balloons and shades"
+  expect comparison(standings, standings[0]) == "Clearly ahead of balloons and shades"
   expect comparison(standings, standings[3]) is none
 }
 
@@ -35,10 +38,10 @@ expect headline(ranked([0, 0, 0, 0, 0])) == "Nothing fools you."
 expect summary(ranked([30, 30, 30, 30, 30]))
   == "You missed by 3.0 points on average, whatever the form."
 
-// The gap is 2.0 points, so it takes both scatters to tell, and twice either one would mislead.
-test "the words go by both forms' scatter" {
+// The gap is 4.0 points, so it takes both scatters to tell, and either one alone would mislead.
+test "within a shared place, the words go by twice both forms' scatter" {
   (better, worse, is_clear) = each((1, 19, false), (19, 1, false), (1, 18, true), (18, 1, true))
-  standings = scattered([(10, better), (20, 50), (20, 50), (20, 50), (30, worse)])
+  standings = scattered([(10, better), (20, 50), (20, 50), (20, 50), (50, worse)])
   if is_clear {
     expect headline(standings) == "You read aligned bars better than shades."
     expect comparison(standings, standings[0]) == "Clearly ahead of shades"
@@ -46,6 +49,18 @@ test "the words go by both forms' scatter" {
     expect headline(standings) == "It’s too close to call."
     expect comparison(standings, standings[0]) is none
   }
+}
+
+test "a better place is enough, but a lower place that's shared takes twice the scatter too" {
+  standings = ranked([10, 23, 35, 47, 48])
+  expect standings.map(it => place(standings, it)) == ["1", "=2", "=2", "=2", "=2"]
+  expect standings.map(it => comparison(standings, it) else "")
+    == ["Clearly ahead of all the rest", "Clearly ahead of shades", "", "", ""]
+}
+
+test "the headline passes over a first form that's clearly ahead of none" {
+  standings = scattered([(10, 40), (20, 1), (30, 1), (40, 1), (50, 40)])
+  expect headline(standings) == "You read stacked bars better than balloons."
 }
 
 type Tenths = Int where 0 <= it <= 40
@@ -57,14 +72,16 @@ fn named_in(words: Str) -> List<Form> {
     .sorted_by(form => words.lower_ascii().find_bytes(form.in_prose()) else 0)
 }
 
-test "the words part no forms whose whiskers touch, and deny no clear gap" (
+test "the words set two forms apart if one is clearly ahead, and never otherwise" (
   pairs: [(Tenths, Tenths); 5],
 ) {
   scores = pairs.map(((error, scatter)) => (3 * error, scatter / 2))
   standings = scattered(scores)
+  places = standings.sorted_by(it => Int(it.score.form)).map(it => it.place)
   clear_of = Form.all.map(a => Form.all.filter(b => {
     (upper, lower) = (scores[Int(a)], scores[Int(b)])
-    upper.0 + upper.1 < lower.0 - lower.1
+    places[Int(a)] < places[Int(b)]
+      or (places[Int(a)] == places[Int(b)] and upper.0 + 2 * upper.1 < lower.0 - 2 * lower.1)
   }))
 
   for standing in standings {
@@ -94,6 +111,14 @@ test "the words part no forms whose whiskers touch, and deny no clear gap" (
   }
 
   expect ahead.all(a => behind.all(b => clear_of[Int(a)].has(b)))
+
+  listed = standings.map(it => it.score.form)
+  if places.all(it => it == 1)
+      and listed.first_where(it => clear_of[Int(it)].size > 0) is some(first) {
+    last = listed.last_where(it => clear_of[Int(first)].has(it)) else panic("it's ahead of none")
+    expect words == "You read {first.in_prose()} better than {last.in_prose()}."
+  }
+
   expect summary(standings).contains("all five share a place")
     == (standings.all(it => it.place == 1) and Set.of(scores.map(it => it.0)).size > 1)
 }
@@ -102,4 +127,21 @@ test "only a player with no error in any form is told that nothing fools her" {
   expect summary(ranked([0, 0, 0, 0, 0])) == "Every guess was exact. Put the ruler down."
   expect headline(ranked([0, 0, 1, 0, 0])) == "It’s too close to call."
   expect summary(ranked([0, 0, 1, 0, 0])).starts_with("Your average miss runs from 0.0 to 0.1")
+}
+
+// README.md gives these figures. This player's guesses have the same normal noise in every form.
+test "luck alone sets forms apart in about 15% of games" {
+  set_time_limit(120s)
+  var rng = random.new(1), set_apart = 0, placed_apart = 0
+  ratios = deck.deal(11, 0).filter(it => it.form == :aligned).map(it => it.ratio)
+  for _ in 0..10_000 {
+    standings = ranking.of_answers(Form.all.flat_map(form => answers_for(form, ratios.map(ratio => {
+      (ratio, (F64(ratio) + 6.0 * rng.normal()).round().to_int_clamped(0, 100))
+    }))))
+
+    if headline(standings) != "It’s too close to call." { set_apart += 1 }
+    if standings.any(it => it.place > 1) { placed_apart += 1 }
+  }
+
+  expect set_apart == 1530 and placed_apart == 900
 }

@@ -32,7 +32,7 @@ pub view League(standings: List<Standing>) {
     </ol>
     <Axis end={@axis_end}/>
     <p class="footnote">
-      "Each bar is your average miss, in percentage points. Its whisker is the scatter in your answers: how far that average could easily move on another try. A dashed line is drawn only where every whisker above it is clear of every whisker below. Otherwise the forms share a place."
+      "Each bar is your average miss, in percentage points. Its whisker is the scatter in your answers: how far that average could easily move on another try. A dashed line is drawn only where every whisker above it is clear of every whisker below. Otherwise the forms share a place. Within a shared place, one form is “clearly ahead” of another only if its average miss is lower by more than twice their two scatters added together."
     </p>
   </section>
 }

@@ -1,5 +1,5 @@
 import test_tabs { css }
-import ../player { finish_known_game, play_set, start, start_known_game, text_of }
+import ../player { finish_known_game, finish_too_high, play_set, start, start_known_game, text_of }
 
 with test_tabs
 
@@ -64,4 +64,57 @@ test "one slip doesn't make clear differences too close to call" {
   expect text_of(tab, ".error") == "1.0 ± 0.0 | 5.0 ± 0.0 | 8.0 ± 0.0 | 11.0 ± 0.0 | 13.2 ± 13.2"
   expect tab.texts(css(".form p"))[0] == "Clearly ahead of stacked bars, pie slices and shades"
   expect text_of(tab, "h1") == "You read aligned bars better than shades."
+}
+
+const steady = [2, 2, 2, 2, 2, 2]
+const uneven = [2, 2, 2, 4, 4, 4]
+const one_wild = [30, 0, 0, 0, 0, 0]
+
+test "within a shared place, a gap of exactly twice the scatter isn't clear, as the note says" {
+  tab = finish_too_high([steady, uneven, uneven, uneven, one_wild])
+  expect text_of(tab, ".error") == "2.0 ± 0.0 | 3.0 ± 0.5 | 3.0 ± 0.5 | 3.0 ± 0.5 | 5.0 ± 5.0"
+  expect tab.texts(css(".place")) == List.filled(5, "=1")
+  expect text_of(tab, "h1") == "It’s too close to call." and tab.count(css(".form p")) == 0
+  expect text_of(tab, ".footnote").contains(
+    "Within a shared place, one form is “clearly ahead” of another only if its average miss is lower by more than twice their two scatters added together."
+  )
+}
+
+test "within a shared place, a gap of just over twice the scatter is clear" {
+  tab = finish_too_high([steady, uneven, [2, 2, 3, 4, 4, 4], uneven, one_wild])
+  expect text_of(tab, ".error") == "2.0 ± 0.0 | 3.0 ± 0.5 | 3.0 ± 0.5 | 3.2 ± 0.5 | 5.0 ± 5.0"
+  expect tab.texts(css(".place")) == List.filled(5, "=1")
+  expect text_of(tab, "h1") == "You read aligned bars better than pie slices."
+  expect text_of(tab, "li .form > *")
+    == "Aligned bars | Clearly ahead of pie slices | Stacked bars | Balloons | Pie slices | Shades"
+}
+
+test "a better place is clear, though the gap is only twice the scatter" {
+  tab = finish_too_high([steady, uneven, uneven, uneven, uneven])
+  expect text_of(tab, ".place") == "1 | =2 | =2 | =2 | =2"
+  expect text_of(tab, "h1") == "You read aligned bars best."
+  expect text_of(tab, "li .form > *")
+    == "Aligned bars | Clearly ahead of all the rest | Stacked bars | Pie slices | Balloons | Shades"
+}
+
+test "when all five share a place, each form names those that it's clearly ahead of" {
+  tab = finish_too_high([
+    steady,
+    [3, 3, 3, 5, 5, 5],
+    [5, 5, 5, 7, 7, 7],
+    [7, 7, 7, 9, 9, 9],
+    [60, 0, 0, 0, 0, 0],
+  ])
+
+  expect tab.texts(css(".place")) == List.filled(5, "=1")
+  expect text_of(tab, "h1") == "You read aligned bars better than balloons."
+  expect tab.texts(css("li .form > *")) == [
+    "Aligned bars",
+    "Clearly ahead of stacked bars, pie slices and balloons",
+    "Stacked bars",
+    "Clearly ahead of balloons",
+    "Pie slices",
+    "Balloons",
+    "Shades",
+  ]
 }
