@@ -122,12 +122,15 @@ pub fn comparison(standings: [Standing], standing: Standing) -> Text? {
 
 // The ranking as plain text, to send to a friend.
 pub fn postcard(standings: [Standing], chart_count: Int) -> Text {
-  lines = standings.map(standing => {
-    score = standing.score
-    "{place(standings, standing)}. {score.form.title}: {tenths(score.error)} ± {tenths(score.scatter)}"
-  })
-
+  lines = standings.map(standing => postcard_line(standings, standing))
   "Which chart fools me? My average miss in points, over {chart_count} charts:\n{lines.join("\n")}"
+}
+
+fn postcard_line(standings: [Standing], standing: Standing) -> Text {
+  score = standing.score
+  figures = "{place(standings, standing)}. {score.form.title}: {tenths(score.error)} ± {tenths(score.scatter)}"
+  words = comparison(standings, standing) else return figures
+  "{figures} ({words.lower_ascii()})"
 }
 
 pub fn tenths(count: Size) -> Text { "{count / 10}.{count % 10}" }

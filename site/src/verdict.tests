@@ -84,7 +84,8 @@ test "the words set two forms apart if one is clearly ahead, and never otherwise
       or (places[Int(a)] == places[Int(b)] and upper.0 + 2 * upper.1 < lower.0 - 2 * lower.1)
   }))
 
-  for standing in standings {
+  copied = postcard(standings, 30)
+  for at, standing in standings {
     form = standing.score.form
     words = comparison(standings, standing) else ""
     beaten = if words.ends_with("all the rest") {
@@ -94,6 +95,9 @@ test "the words set two forms apart if one is clearly ahead, and never otherwise
     }
 
     expect Set.of(beaten) == Set.of(clear_of[Int(form)])
+
+    ending = if beaten.is_empty() { "" } else { " (c{words[1..]})" }
+    expect copied.lines()[at + 1].cut_text(" ± ").1 == "{tenths(standing.score.scatter)}{ending}"
   }
 
   words = headline(standings)

@@ -95,9 +95,13 @@ test "a better place is clear, though the gap is only twice the scatter" {
   expect text_of(tab, "h1") == "You read aligned bars best."
   expect text_of(tab, "li .form > *")
     == "Aligned bars | Clearly ahead of all the rest | Stacked bars | Pie slices | Balloons | Shades"
+
+  tab.click("Copy my ranking")
+  expect (tab.copied() else "").lines()[1]
+    == "1. Aligned bars: 2.0 ± 0.0 (clearly ahead of all the rest)"
 }
 
-test "when all five share a place, each form names those that it's clearly ahead of" {
+test "when all five share a place, the page and the copy both say what's clear" {
   tab = finish_too_high([
     steady,
     [3, 3, 3, 5, 5, 5],
@@ -117,4 +121,14 @@ test "when all five share a place, each form names those that it's clearly ahead
     "Balloons",
     "Shades",
   ]
+
+  tab.click("Copy my ranking")
+  expect tab.copied() == """
+    Which chart fools me? My average miss in points, over 30 charts:
+    =1. Aligned bars: 2.0 ± 0.0 (clearly ahead of stacked bars, pie slices and balloons)
+    =1. Stacked bars: 4.0 ± 0.5 (clearly ahead of balloons)
+    =1. Pie slices: 6.0 ± 0.5
+    =1. Balloons: 8.0 ± 0.5
+    =1. Shades: 10.0 ± 10.0
+    """
 }

@@ -44,10 +44,10 @@ test "the ranking can be copied" {
   expect tab.is_visible("Copied, ready to paste.")
   expect tab.copied() == """
     Which chart fools me? My average miss in points, over 30 charts:
-    1. Aligned bars: 1.0 ± 0.5
-    =2. Stacked bars: 4.0 ± 0.9
-    =2. Pie slices: 5.0 ± 0.9
-    4. Shades: 10.0 ± 0.0
+    1. Aligned bars: 1.0 ± 0.5 (clearly ahead of all the rest)
+    =2. Stacked bars: 4.0 ± 0.9 (clearly ahead of shades and balloons)
+    =2. Pie slices: 5.0 ± 0.9 (clearly ahead of shades and balloons)
+    4. Shades: 10.0 ± 0.0 (clearly ahead of balloons)
     5. Balloons: 18.0 ± 3.4
     """
 }
