@@ -1,4 +1,6 @@
-import test_tabs { BrowserTab, open_tab }
+import json
+import test_tabs { BrowserTab, open_blank_tab, open_tab }
+import ./game { Guess }
 import ./player { start, text_of }
 
 with test_tabs
@@ -44,4 +46,53 @@ test "a question that was left open erases its own game, though that has gained 
   first.click("Erase my guesses")
   expect first.is_visible("Test my eyes") and second.is_visible("Test my eyes")
   expect not first.is_visible(already_gone)
+}
+
+// What another tab, or the browser, may do to the save while the question is open.
+type Meanwhile = send(Guess) | back | pause | erase | start_another | clear_storage
+
+// The model knows a game by whether it was ever erased or replaced, and not by anything that's in
+// it. Zero is also the seed of an erased game. A tab that's frozen doesn't hear of the changes.
+test "whatever happens meanwhile, accepting erases the game that was asked about, and no other" (
+  moves: [Meanwhile; 4],
+  is_seed_zero: Bool,
+  is_on_results: Bool,
+  is_heard: Bool,
+) {
+  set_time_limit(120s)
+  var game = Game(if is_seed_zero { 0 } else { 7 }), is_same_game = true
+  for _ in 0..if is_on_results { 30 } else { 1 } { send(edit game, 50) }
+  game.pause()
+  tab = open_blank_tab()
+  tab.store(:local, "game", json.encode(game))
+  tab.visit("/")
+  tab.click("Start over")
+
+  var left: Text? = none
+  for at, move in moves {
+    match move {
+      :send(percent) => {
+        // As on the page, a game that's begun after an erasing gets new charts.
+        if game == Game(0) { game = Game(u32(100 + at)) }
+        send(edit game, percent)
+      }
+      :back => game.go_back()
+      :pause => game.pause()
+      :erase | :clear_storage => game = Game(0)
+      :start_another => game = Game(u32(100 + at))
+    }
+
+    if move is :erase | :start_another | :clear_storage { is_same_game = false }
+    left = if move is :clear_storage { none } else { json.encode(game) }
+  }
+
+  tab.store(:local, "game", left, is_heard: is_heard)
+  tab.click("Erase my guesses")
+  expect tab.stored(:local, "game") == if is_same_game { json.encode(Game(0)) } else { left }
+  expect tab.is_visible(already_gone) == not is_same_game
+}
+
+fn send(edit game: Game, percent: Guess) {
+  game.play()
+  game.answer(game.asking() else panic("the game is over"), percent)
 }
