@@ -26,8 +26,12 @@ pub type Game {
   claim if @is_playing { @guesses.size < max_sets * set_size }
   // A finished set has had its right answers shown, so there's no going back into it.
   claim 0 <= @steps_back <= @guesses.size % set_size
+  // Only `erase` can lose a guess, or make it another game.
+  claim every method except [erase] { @seed == old @seed and @guesses.size >= old @guesses.size }
 
 pub Game is Json
+
+pub type AlreadyGone {}
 
 pub fn Game.new(seed: u32) -> Game { Game { seed, guesses: [], is_playing: false } }
 
@@ -108,6 +112,17 @@ pub fn Game.go_back(edit self) {
   claim @steps_back == old @steps_back + if starts_set { 0 } else { 1 }
 
   if @steps_back < @answered_in_set() { @steps_back += 1 }
+}
+
+// `asked_about` is the game as it was when the player was asked. Another tab may have played on
+// since, or erased it, or replaced it. A game is known by its seed, and an erased one has no
+// guesses.
+pub fn Game.erase(edit self, asked_about: Game) {
+  claim succeeds == (old @seed == asked_about.seed and old @guesses.size > 0)
+  claim if fails { identical(self, old self) } else { @guesses.is_empty() and not @is_playing }
+
+  if @seed != asked_about.seed or @guesses.is_empty() { fail AlreadyGone {} }
+  self = Game(0)
 }
 
 pub fn Game.question_at(self, position: Position) -> Question {

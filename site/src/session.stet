@@ -1,7 +1,8 @@
 // The page's state: the saved game, and the guess that hasn't been sent yet.
 import storage
 import widgets/dialog
-import ./game { Game, Position, parse_guess }
+import widgets/toasts
+import ./game { AlreadyGone, Game, Position, parse_guess }
 
 live saved = storage.slot("game", Game(0), on.outside_change: @draft = none)
 
@@ -28,6 +29,7 @@ pub fn play() {
 pub action start_over() {
   skip if running
 
+  asked_about = @current
   detail = "Your guesses will be erased, and you’ll get new charts."
   if await dialog.confirm(
     "Start over?",
@@ -35,7 +37,9 @@ pub action start_over() {
     accept: "Erase my guesses",
     is_destructive: true,
   ) {
-    @saved.set(Game(0))
+    @saved.change(game => game.erase(asked_about)) catch AlreadyGone(_) {
+      toasts.show("That game is already gone, so nothing was erased.")
+    }
   }
 }
 

@@ -1,7 +1,7 @@
 import json
 import test_tabs { BrowserTab, open_blank_tab, open_tab }
 import ./game { Guess }
-import ./player { start, text_of }
+import ./player { start }
 
 with test_tabs
 
@@ -10,6 +10,12 @@ const already_gone = "That game is already gone, so nothing was erased."
 fn guess_and_pause(tab: BrowserTab, count: Int) {
   for _ in 0..count { player.guess(tab, 50) }
   tab.click("Pause")
+}
+
+fn start_another_game(tab: BrowserTab) {
+  tab.click("Start over")
+  tab.click("Erase my guesses")
+  tab.click("Test my eyes")
 }
 
 fn ask_after_five_guesses() -> BrowserTab {
@@ -22,13 +28,11 @@ fn ask_after_five_guesses() -> BrowserTab {
 test "a question that was left open doesn't erase a game that was started since" {
   first = ask_after_five_guesses()
   second = open_tab("/")
-  second.click("Start over")
-  second.click("Erase my guesses")
-  second.click("Test my eyes")
+  start_another_game(second)
   guess_and_pause(second, 12)
 
   first.click("Erase my guesses")
-  expect text_of(second, ".row .muted") == "12 of 30 answered"
+  expect second.is_visible("12 of 30 answered")
   expect first.is_visible("12 of 30 answered") and first.is_visible(already_gone)
   for tab in [first, second] {
     tab.reload()
@@ -46,6 +50,51 @@ test "a question that was left open erases its own game, though that has gained 
   first.click("Erase my guesses")
   expect first.is_visible("Test my eyes") and second.is_visible("Test my eyes")
   expect not first.is_visible(already_gone)
+}
+
+test "a tab that missed the new game shows it, and can then erase it by asking again" {
+  tab = ask_after_five_guesses()
+  other_game = `{"seed":1,"guesses":[50,50],"is_playing":false}`
+  tab.store(:local, "game", other_game, is_heard: false)
+  tab.click("Erase my guesses")
+  expect tab.stored(:local, "game") == other_game
+  expect tab.is_visible(already_gone) and tab.is_visible("2 of 30 answered")
+
+  tab.click("Start over")
+  tab.click("Erase my guesses")
+  expect tab.is_visible("Test my eyes")
+}
+
+test "a game that couldn't be saved can still be erased" {
+  tab = start()
+  tab.set_storage_full(true)
+  guess_and_pause(tab, 2)
+  tab.click("Start over")
+  tab.click("Erase my guesses")
+  expect tab.is_visible("Test my eyes") and not tab.is_visible(already_gone)
+}
+
+// Once a save has failed, the slot keeps its own copy and doesn't take another tab's.
+test "a tab whose save failed erases only its own copy, if another tab has saved since" {
+  first = start()
+  player.guess(first, 50)
+  first.set_storage_full(true)
+  guess_and_pause(first, 4)
+  first.click("Start over")
+  first.set_storage_full(false)
+  second = open_tab("/")
+  if each(false, true) {
+    second.click("Pause")
+    start_another_game(second)
+  }
+
+  guess_and_pause(second, 2)
+  left = second.stored(:local, "game")
+
+  first.click("Erase my guesses")
+  expect second.stored(:local, "game") == left and second.is_visible("Carry on")
+  expect first.is_visible("Test my eyes")
+  expect first.is_visible("Your changes couldn't be saved on this device.")
 }
 
 // What another tab, or the browser, may do to the save while the question is open.
