@@ -52,3 +52,8 @@ footer .primary { flex: 1 }
   hgroup p { min-height: 0; font-size: 0.9rem }
   .entry { font-size: 1.5rem }
 }
+
+/* Here the question takes a second line if its names are long. */
+@media (width < 24rem) {
+  h1 { min-height: 2lh }
+}

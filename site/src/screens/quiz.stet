@@ -52,7 +52,7 @@ view GuessForm(position: Position, ledger: Ledger, hint: Str) {
   >
     <hgroup>
       <h1>
-        "If " <b class="larger">{ledger.name(ledger.larger)}</b> " is 100%, what is "
+        "Count " <b class="larger">{ledger.name(ledger.larger)}</b> " as 100%. What about "
         <b class="smaller">{ledger.name(ledger.smaller)}</b> "?"
       </h1>
       <p>{hint}</p>

@@ -26,9 +26,20 @@ test "the question names the two marked values, and the smaller has the question
     names = tab.texts(css(".name.marked"))
     sizes = ruler.sizes(tab, ".chart", ".mark.marked")
     (smaller, larger) = if sizes[0] < sizes[1] { (0, 1) } else { (1, 0) }
-    expect text_of(tab, "h1") == "If {names[larger]} is 100%, what is {names[smaller]}?"
+    expect text_of(tab, "h1") == "Count {names[larger]} as 100%. What about {names[smaller]}?"
     expect tab.texts(css(".tag"))[smaller] == "?" and tab.texts(css(".tag"))[larger] == "100%"
     guess(tab, 50)
+  }
+}
+
+test "on a phone, the question is as tall with long names as with short ones" {
+  set_time_limit(120s)
+  tab = start_known_game()
+  tab.resize(each(360, 390), 640)
+  height = tab.bounding_box(css("h1")).height
+  for _ in 0..29 {
+    guess(tab, 50)
+    expect tab.bounding_box(css("h1")).height.is_near(height, 0.5)
   }
 }
 
