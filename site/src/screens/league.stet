@@ -6,11 +6,11 @@ import ../score { Score }
 import ../verdict { tenths }
 
 const axis_steps = 5
+const points_per_step = [1, 2, 5, 10, 20, 50]
 
 pub view League(standings: List<Standing>) {
-  // The axis ends at a multiple of five points, so that each tick is a whole number.
   live furthest = standings.map(it => it.score.error + it.score.scatter).max() else 0
-  live axis_end = max(@furthest.ceil_div(10 * axis_steps), 1) * 10 * axis_steps
+  live axis_end = axis_end_for(@furthest)
 
   <section class="paper" aria-labelledby="league">
     <h2 id="league">"Your ranking, best first"</h2>
@@ -35,6 +35,12 @@ pub view League(standings: List<Standing>) {
       "Each bar is your average miss, in percentage points. Its whisker is the scatter in your answers: how far that average could easily move on another try. A dashed line is drawn only where every whisker above it is clear of every whisker below. Otherwise the forms share a place. Within a shared place, one form is “clearly ahead” of another only if its average miss is lower by more than twice their two scatters added together."
     </p>
   </section>
+}
+
+// The end of the shortest axis that reaches this far. Both are in tenths of a point.
+fn axis_end_for(furthest: Int) -> Int {
+  ends = points_per_step.map(points => 10 * points * axis_steps)
+  ends.first_where(end => end >= furthest) else panic("no miss is that large")
 }
 
 view ErrorBar(score: Score, axis_end: Int) {
@@ -72,6 +78,7 @@ view Axis(end: Int) {
         <text x="{percent(step, axis_steps)}%" y="12">"{end * step / axis_steps / 10}"</text>
       }
     </svg>
+    <span class="unit">"points"</span>
   </div>
 }
 

@@ -41,6 +41,28 @@ test "the ranking's own bars start from zero, and are drawn to its axis" {
   expect tab.attribute(css("li:last-child :nth-child(2 of .cap)"), "x1") == "85.6%"
 }
 
+// One miss in six has a whisker that ends at a third of it, so these end at 5, 5.4, 10.4 and 25.4.
+test "the axis is in points, and ticks in round steps that leave room for every whisker" {
+  (miss, ticks) = each(
+    (0, "0 | 1 | 2 | 3 | 4 | 5"),
+    (15, "0 | 1 | 2 | 3 | 4 | 5"),
+    (16, "0 | 2 | 4 | 6 | 8 | 10"),
+    (31, "0 | 5 | 10 | 15 | 20 | 25"),
+    (76, "0 | 10 | 20 | 30 | 40 | 50"),
+  )
+
+  exact = [0; 6]
+  tab = finish_too_high([exact, exact, exact, exact, [miss, 0, 0, 0, 0, 0]])
+  expect text_of(tab, ".axis text") == ticks and text_of(tab, ".axis .unit") == "points"
+}
+
+test "an axis that used to tick in 13s ticks in 20s" {
+  tab = start_known_game()
+  play_set(tab, (_, ratio) => if ratio < 50 { ratio + 62 } else { max(ratio - 62, 0) })
+  expect text_of(tab, "li:last-child .error") == "60.7 ± 1.4"
+  expect text_of(tab, ".axis text") == "0 | 20 | 40 | 60 | 80 | 100"
+}
+
 // One miss of 2 in six is an average of 0.33, and a standard error of 0.33, which is rounded up.
 test "a whisker that's longer than its bar stops at zero" {
   tab = start_known_game()
