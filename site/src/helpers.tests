@@ -6,3 +6,12 @@ import ./game { Answer }
 pub fn answers_for(form: Form, pairs: [(Int, Int)]) -> List<Answer> {
   pairs.map(((ratio, guess)) => Answer { position: 0, question: Question { form, ratio }, guess })
 }
+
+pub const budget = """
+  Rent: $1,200
+  Food: 432
+  Wages: 1,152
+  Travel: 408.5
+  Stamps: 3
+  Fines: 0
+  """
