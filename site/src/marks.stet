@@ -10,14 +10,14 @@ pub fn Span.middle(self) -> F64 { F64(@from + @to) / 2.0 }
 
 pub fn Span.with_length(self, length: Amount) -> Span { Span { from: @from, to: @from + length } }
 
-pub fn bar(amount: Amount) -> Span {
+pub fn bar(amount: Size) -> Span {
   claim result.from == 0 and result.to == amount
 
   Span { from: 0, to: amount }
 }
 
 // Lays amounts end to end, as the parts of a stacked bar or the slices of a pie.
-pub fn stack(amounts: [Amount]) -> List<Span> {
+pub fn stack(amounts: [Int]) -> List<Span> {
   claim result.size == amounts.size
   claim every at in 0..result.size { result[at].to - result[at].from == amounts[at] }
   claim if result.size > 0 { result[0].from == 0 }
@@ -32,24 +32,27 @@ pub fn stack(amounts: [Amount]) -> List<Span> {
   spans
 }
 
-// The radius of a balloon that stands for `max_amount`. It's large so that rounding can't be seen.
+// The radius of a balloon that stands for the `full` amount. It's large so that rounding can't be
+// seen.
 pub const full_radius = 10_000
 
-pub fn balloon_radius(amount: Amount) -> Int {
+pub fn balloon_radius(amount: Size, full: Size = max_amount) -> Int {
+  require full > 0
+
   // Its area is to a full balloon's as its amount is to the greatest, with the radius rounded down.
   claim result >= 0
-  claim result * result * max_amount <= full_radius * full_radius * amount
-  claim (result + 1) * (result + 1) * max_amount > full_radius * full_radius * amount
+  claim result * result * full <= full_radius * full_radius * amount
+  claim (result + 1) * (result + 1) * full > full_radius * full_radius * amount
 
-  (full_radius * full_radius / max_amount * amount).isqrt()
+  (full_radius * full_radius * amount / full).isqrt()
 }
 
 // A color in CIELAB, where equal steps are meant to look equal.
 pub data Shade { lightness: F64, green_to_red: F64, blue_to_yellow: F64 }
 
 // Zero is white, and an amount lies that far along the straight line from white to dark blue.
-pub fn shade(amount: Amount) -> Shade {
-  share = F64(amount) / F64(max_amount)
+pub fn shade(amount: Size, full: Size = max_amount) -> Shade {
+  share = F64(amount) / F64(full)
   Shade {
     lightness: 100.0 - 85.0 * share,
     green_to_red: 4.0 * share,

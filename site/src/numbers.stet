@@ -22,6 +22,13 @@ spec fn has_no_repeats(values: [Value]) -> Bool {
   }
 }
 
+pub fn Numbers.largest(self) -> Thousandths {
+  claim result > 0 and any value in @values { value.amount == result }
+  claim every value in @values { value.amount <= result }
+
+  @values.map(value => value.amount).max() else panic("there are no values")
+}
+
 pub table Flaw      | reason: Str {
   no_divider        | "Put a colon or a tab between the name and the number."
   no_name           | "The name is missing."

@@ -1,0 +1,45 @@
+// Turns the player's own numbers into shares of the largest, which is all that her charts show.
+import ./numbers { Numbers, Value }
+
+// The share of the largest value. It's large so that rounding can't add up round a pie.
+pub const full_share = 1_000_000
+
+pub type Share = Int where 0 <= it <= full_share
+pub type Percentage = whole(Int) | under_one
+
+// A value's mark is drawn from its `share`, and its label from its `percentage`.
+pub data Portion { name: Text, share: Share, percentage: Percentage }
+
+pub fn Percentage.label(self) -> Text {
+  match self {
+    :whole(percent) => "{percent}%"
+    :under_one => "<1%"
+  }
+}
+
+pub fn of_numbers(numbers: Numbers) -> List<Portion> {
+  claim result.size == numbers.values.size
+  claim every at, value in numbers.values { is_portion_of(result[at], value, numbers.largest()) }
+
+  largest = numbers.largest()
+  numbers.values.map(value => Portion {
+    name: value.name,
+    share: Share(i128(value.amount) * full_share / largest),
+    percentage: percentage(value, (200 * value.amount + largest) / (2 * largest)),
+  })
+}
+
+// The share is rounded down, and the percentage is the nearest, with halves rounded up.
+spec fn is_portion_of(portion: Portion, value: Value, largest: Int) -> Bool {
+  portion.name == value.name
+    and 0 <= value.amount * full_share - portion.share * largest < largest
+    and match portion.percentage {
+      :under_one => 0 < 200 * value.amount < largest
+      :whole(percent) => (percent == 0) == (value.amount == 0)
+        and -largest < 2 * (percent * largest - 100 * value.amount) <= largest
+    }
+}
+
+fn percentage(value: Value, rounded: Int) -> Percentage {
+  if rounded == 0 and value.amount > 0 { :under_one } else { :whole(rounded) }
+}
