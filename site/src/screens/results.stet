@@ -1,6 +1,7 @@
 import icons { Icon }
 import widgets/toasts
 import ../deck { set_size }
+import ../own_numbers
 import ../ranking
 import ../session
 import ../verdict
@@ -37,6 +38,7 @@ view Actions(postcard: Text) {
         "Sharpen it with {@left.with_noun("more chart", "more charts")}"
       </button>
     }
+    <button on.click={own_numbers.open()}>"Try my own numbers"</button>
     <button on.click={copy_text(postcard)}><Icon name={icons.clipboard}/>"Copy my ranking"</button>
     <button class="ghost" on.click={session.start_over()}>"Start over"</button>
   </div>

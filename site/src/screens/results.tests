@@ -15,7 +15,7 @@ test "more charts are scored along with the first, up to ninety" {
   play_set(tab, (_, ratio) => ratio)
   expect text_of(tab, ".error b") == "0.3 | 1.3 | 1.7 | 3.3 | 6.0"
   expect tab.count(css(".guess")) == 90 and tab.count(css(".curve circle")) == 18
-  expect text_of(tab, "header button") == "Copy my ranking | Start over"
+  expect text_of(tab, "header button") == "Try my own numbers | Copy my ranking | Start over"
 }
 
 test "a half-played set changes nothing, gives nothing away, and can be carried on" {

@@ -3,6 +3,8 @@ header { display: grid; grid-template-columns: 1fr minmax(0, 21rem); gap: 2rem; 
 h1 { font-size: clamp(2.6rem, 6.4vw, 4.6rem); line-height: 1.02; letter-spacing: -0.02em }
 h1 em { color: var(--primary) }
 .lead { margin-block: 1.25rem 1.5rem; max-width: 37rem; font-size: 1.15rem }
+.own { margin-top: 1rem }
+.own:not(:hover) { background: white }
 h2 { margin-bottom: 1rem; font-size: 1.5rem }
 
 .samples { display: flex; flex-wrap: wrap; justify-content: center; gap: 0.75rem; margin: 0; padding: 0; list-style: none }

@@ -4,6 +4,7 @@ import ../charts/picture { Picture }
 import ../deck { set_size }
 import ../forms { Form }
 import ../ledger { Ledger }
+import ../own_numbers
 import ../session
 
 const sample = Picture {
@@ -20,6 +21,7 @@ pub view Welcome() {
           "Odile sells balloons, and she can’t stop charting her accounts. Each chart marks two values, and you guess what percentage the smaller is of the larger. Then you find out which charts you can trust your eyes with."
         </p>
         <Invitation/>
+        <button class="own" on.click={own_numbers.open()}>"Try my own numbers"</button>
       </div>
       <Bunch/>
     </header>

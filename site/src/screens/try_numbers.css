@@ -1,0 +1,14 @@
+.try-numbers { display: grid; grid-template-columns: 19rem minmax(0, 1fr); gap: 1.25rem; align-items: start }
+header { grid-column: 1 / -1; display: grid; justify-items: start; gap: 0.25rem }
+h1 { margin: 0; font-size: clamp(2rem, 4.4vw, 3rem); line-height: 1.05; outline: none }
+
+.box { position: sticky; top: 1rem; display: grid; grid-template-columns: minmax(0, 1fr); gap: 0.5rem; padding: 1rem }
+.box label { font: 700 1.25rem var(--font-heading) }
+.box textarea { width: 100%; min-height: 9lh; max-height: 14lh; font-size: 1rem }
+.box p { font-size: 0.9rem }
+#problem { font-weight: 600 }
+
+@media (width < 56rem) {
+  .try-numbers { grid-template-columns: minmax(0, 1fr) }
+  .box { position: static }
+}
