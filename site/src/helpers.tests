@@ -15,3 +15,10 @@ pub const budget = """
   Stamps: 3
   Fines: 0
   """
+
+// Types these thousandths as "Item 1", "Item 2" and so on.
+pub fn lines_for(amounts: [Int]) -> Text {
+  List.filled_by(amounts.size, at => {
+    "Item {at + 1}: {amounts[at] / 1000}.{(amounts[at] % 1000).zero_pad(3)}"
+  }).join("\n")
+}

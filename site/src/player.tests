@@ -61,7 +61,7 @@ pub fn finish_too_high(points: [[Int; 6]; 5]) -> BrowserTab {
   tab
 }
 
-pub fn try_numbers(tab: BrowserTab, text: Str) {
+pub fn enter_numbers(tab: BrowserTab, text: Str) {
   tab.click("Try my own numbers")
   tab.type("Your numbers", text)
 }

@@ -7,7 +7,7 @@ pub fn number(tab: BrowserTab, selector: Str, attribute: Str) -> F64 {
 
 pub fn numbers(tab: BrowserTab, selector: Str, attribute: Str) -> List<F64> {
   text = tab.attribute(css(selector), attribute) else panic("{selector} has no {attribute}")
-  spaced = text.replace("(", " ").replace(")", " ")
+  spaced = text.replace("(", " ").replace(")", " ").replace(",", " ")
   spaced.words().list().filter_map(word => word.to_float())
 }
 
@@ -19,22 +19,42 @@ pub fn form_of(tab: BrowserTab, chart: Str) -> Text {
 // The size of each mark that the selector picks, by whatever its form uses to show an amount.
 pub fn sizes(tab: BrowserTab, chart: Str, marks: Str) -> List<F64> {
   form = form_of(tab, chart)
-  List.filled_by(tab.count(css("{chart} {marks}")), at => {
-    mark = "{chart} :nth-child({at + 1} of {marks})"
-    match form {
-      "slices" => slice_angle(numbers(tab, mark, "d"))
-      "balloons" => numbers(tab, mark, "transform")[2].powi(2)
-      "shades" => 100.0 - number(tab, mark, "fill")
-      else => number(tab, mark, "height")
-    }
-  })
+  count = tab.count(css("{chart} {marks}"))
+  List.filled_by(count, at => size_of(tab, form, "{chart} :nth-child({at + 1} of {marks})"))
 }
 
-// A slice's path is "M 0 0 L x y A r r 0 long_way 1 x y Z".
+// The same for a chart of the player's own numbers, which has each mark in a group with its label.
+pub fn own_sizes(tab: BrowserTab, chart: Str) -> List<F64> {
+  form = form_of(tab, chart)
+  count = tab.count(css("{chart} .mark"))
+  List.filled_by(count, at => size_of(tab, form, "{own_value(chart, at)} .mark"))
+}
+
+pub fn own_value(chart: Str, at: Int) -> Text { "{chart} :nth-child({at + 1} of .value)" }
+
+fn size_of(tab: BrowserTab, form: Str, mark: Str) -> F64 {
+  match form {
+    "slices" => slice_angle(numbers(tab, mark, "d"))
+    "balloons" => numbers(tab, mark, "transform")[2].powi(2)
+    "shades" => 100.0 - number(tab, mark, "fill")
+    else => number(tab, mark, "height")
+  }
+}
+
+// A slice's path is "M 0 0 L x y", then "A r r 0 long_way 1 x y" for each of its arcs, and "Z".
 fn slice_angle(path: [F64]) -> F64 {
-  angle = (path[10].atan2(path[9]) - path[3].atan2(path[2])).to_degrees().floor_mod(360.0)
-  if (angle > 180.0) != (path[7] == 1.0) { panic("a slice's arc goes the wrong way round") }
-  angle
+  var total = 0.0
+  for at in 2..path.size - 2 by 7 {
+    arc = path[at..at + 9]
+    angle = (arc[8].atan2(arc[7]) - arc[1].atan2(arc[0])).to_degrees().floor_mod(360.0)
+    if (angle > 180.0) != (arc[5] == 1.0) and not angle.is_near(180.0, 0.0001) {
+      panic("a slice's arc goes the wrong way round")
+    }
+
+    total += angle
+  }
+
+  total
 }
 
 // Each size as a whole percentage of the greatest.

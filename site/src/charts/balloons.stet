@@ -1,8 +1,8 @@
-import ../ledger { Amount, Entry }
+import ../ledger { Amount }
 import ../marks
 import ./picture { ColumnLabels, Picture, column, floor }
 
-const full_size = 62.0
+pub const full_size = 62.0
 
 // A balloon of radius 1, with its knot. All of it is scaled alike, so its area goes as the square.
 const shape =
@@ -11,7 +11,7 @@ const shape =
 
 pub view Balloons(picture: Picture) {
   for entry, amount in picture.ledger.amounts key entry {
-    <path class="string" d={string(entry)}/>
+    <path class="string" d={string(column(entry), altitude(entry))}/>
     <Balloon
       x={column(entry)}
       y={altitude(entry)}
@@ -42,11 +42,11 @@ fn radius(amount: Amount) -> F64 {
 }
 
 // Neighbors float at different heights, so that they don't touch.
-fn altitude(entry: Entry) -> F64 {
-  if entry % 2 == 0 { 84.0 } else { 222.0 }
+pub fn altitude(at: Int) -> F64 {
+  if at % 2 == 0 { 84.0 } else { 222.0 }
 }
 
-fn string(entry: Entry) -> Text {
-  length = floor + 6.0 - altitude(entry)
-  "M {column(entry)} {altitude(entry)} c -8 {length * 0.6} 10 {length * 0.7} 0 {length}"
+pub fn string(x: F64, y: F64) -> Text {
+  length = floor + 6.0 - y
+  "M {x} {y} c -8 {length * 0.6} 10 {length * 0.7} 0 {length}"
 }

@@ -3,7 +3,7 @@ import ../ledger { Entry, Ledger, max_amount }
 import ../marks { Span }
 import ./picture { ColumnLabels, Name, Picture, Tag, ZeroLine, column, floor }
 
-const full_height = 310.0
+pub const full_height = 310.0
 const bar_scale = full_height / F64(max_amount)
 const bar_width = 56.0
 const stack_width = 96.0
@@ -63,7 +63,7 @@ pub view Stacked(picture: Picture) {
   }
 }
 
-view Bar(span: Span, scale: F64, center: F64, width: F64, ...rect) {
+pub view Bar(span: Span, scale: F64, center: F64, width: F64, ...rect) {
   <rect
     x={center - width / 2.0}
     y={floor - F64(span.to) * scale}

@@ -4,7 +4,8 @@ import ../portions { Portion }
 pub view Legend(portions: List<Portion>) {
   <ol class="legend">
     for at, portion in portions key at {
-      <li>
+      <li class="value value-{at}">
+        <span class="numeral">"{at + 1}"</span>
         <bdi class="name">{portion.name}</bdi>
         <b class="percentage">{portion.percentage.label()}</b>
       </li>

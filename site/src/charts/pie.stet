@@ -2,7 +2,7 @@ import ../ledger { Entry, Ledger }
 import ../marks { Span }
 import ./picture { Label, Name, Picture, height, width }
 
-const radius = 138.0
+pub const radius = 138.0
 
 pub view Pie(picture: Picture) {
   live total = F64(picture.ledger.amounts.sum())
@@ -43,18 +43,25 @@ view SliceLabel(picture: Picture, entry: Entry, degrees: F64) {
   }
 }
 
-fn slice(span: Span, total: F64) -> Text {
+pub fn slice(span: Span, total: F64) -> Text {
   (from, to) = (360.0 * F64(span.from) / total, 360.0 * F64(span.to) / total)
+
+  // An arc whose ends meet isn't drawn at all, and one whose ends nearly meet may be drawn askew.
+  if to - from > 350.0 {
+    arcs = [(from + to) / 2.0, to].map(end => "A {radius} {radius} 0 0 1 {on_rim(end)}")
+    return "M 0 0 L {on_rim(from)} {arcs.join(" ")} Z"
+  }
+
   long_way = if to - from > 180.0 { 1 } else { 0 }
   "M 0 0 L {on_rim(from)} A {radius} {radius} 0 {long_way} 1 {on_rim(to)} Z"
 }
 
 fn on_rim(degrees: F64) -> Text {
   (x, y) = toward(degrees, radius)
-  "{x.to_fixed(3)} {y.to_fixed(3)}"
+  "{x.to_fixed(5)} {y.to_fixed(5)}"
 }
 
 // Angles go clockwise from twelve o'clock.
-fn toward(degrees: F64, distance: F64) -> (F64, F64) {
+pub fn toward(degrees: F64, distance: F64) -> (F64, F64) {
   (distance * degrees.to_radians().sin(), -distance * degrees.to_radians().cos())
 }

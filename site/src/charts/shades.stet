@@ -1,5 +1,5 @@
 import ../ledger { max_amount }
-import ../marks
+import ../marks { Shade }
 import ./picture { ColumnLabels, Picture, column, floor }
 
 const tile_width = 64.0
@@ -13,17 +13,12 @@ const key_width = 240.0
 pub view Shades(picture: Picture) {
   <Key/>
   for entry, amount in picture.ledger.amounts key entry {
-    shade = marks.shade(amount)
     left = column(entry) - tile_width / 2.0
-    <rect
-      class="mark"
-      class.marked={picture.ledger.is_marked(entry)}
-      x={left}
-      y={tile_top}
+    <Tile
+      shade={marks.shade(amount)}
+      center={column(entry)}
       width={tile_width}
-      height={tile_height}
-      rx="8"
-      fill="lab({shade.lightness} {shade.green_to_red} {shade.blue_to_yellow})"
+      is_marked={picture.ledger.is_marked(entry)}
     />
     if picture.ledger.is_marked(entry) {
       <rect
@@ -49,8 +44,21 @@ pub view Shades(picture: Picture) {
   <ColumnLabels picture={picture}/>
 }
 
+pub view Tile(shade: Shade, center: F64, width: F64, is_marked: Bool = false) {
+  <rect
+    class="mark"
+    class.marked={is_marked}
+    x={center - width / 2.0}
+    y={tile_top}
+    width={width}
+    height={tile_height}
+    rx="8"
+    fill="lab({shade.lightness} {shade.green_to_red} {shade.blue_to_yellow})"
+  />
+}
+
 // The key shows that white is zero, without which a ratio of shades would mean nothing.
-view Key() {
+pub view Key() {
   <g class="key" transform="translate({key_left} 48)">
     <linearGradient id="shade-key">
       for step in 0..=key_steps {

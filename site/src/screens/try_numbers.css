@@ -8,6 +8,11 @@ h1 { margin: 0; font-size: clamp(2rem, 4.4vw, 3rem); line-height: 1.05; outline:
 .box p { font-size: 0.9rem }
 #problem { font-weight: 600 }
 
+.charts { display: grid; grid-template-columns: minmax(0, 1fr); gap: 1.25rem }
+section { padding: clamp(0.75rem, 2.5vw, 1.5rem) }
+h2 { display: flex; align-items: center; gap: 0.5rem; margin: 0; font-size: 1.4rem }
+figure { margin: 0 }
+
 @media (width < 56rem) {
   .try-numbers { grid-template-columns: minmax(0, 1fr) }
   .box { position: static }

@@ -1,9 +1,11 @@
 // "Try my own numbers": a box to type them in, and what they look like in each form.
 import icons { Icon }
-import ../charts/legend { Legend }
+import ../charts/own_chart { OwnChart }
+import ../forms { Form }
 import ../numbers { Numbers, Refusal }
 import ../own_numbers
 import ../portions
+import ./league { FormIcon }
 
 type Reading = accepted(Numbers) | refused(Refusal)
 
@@ -23,7 +25,7 @@ pub view TryNumbers() {
       <h1 tabindex="-1" autofocus>"Try my own numbers"</h1>
     </header>
     <NumbersBox reading={@reading}/>
-    if @reading is :accepted(accepted) { <Legend portions={portions.of_numbers(accepted)}/> }
+    if @reading is :accepted(accepted) { <Charts numbers={accepted}/> }
   </main>
 }
 
@@ -46,5 +48,18 @@ view NumbersBox(reading: Reading) {
     <p id="how" class="muted">
       "Type 2 to 8 lines, each with a name, a colon and a number, or paste two columns from a spreadsheet. They stay in this browser."
     </p>
+  </div>
+}
+
+view Charts(numbers: Numbers) {
+  <div class="charts">
+    for form in Form.all {
+      <section class="paper card-{form.name}">
+        <h2><FormIcon form={form}/>{form.title}</h2>
+        <figure class="drawn">
+          <OwnChart form={form} portions={portions.of_numbers(numbers)}/>
+        </figure>
+      </section>
+    }
   </div>
 }

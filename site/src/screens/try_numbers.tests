@@ -1,6 +1,6 @@
 import test_tabs { css, open_tab }
 import ../helpers { budget }
-import ../player { finish_known_game, guess, start_known_game, text_of, try_numbers }
+import ../player { finish_known_game, guess, start_known_game, text_of, enter_numbers }
 
 with test_tabs
 
@@ -25,7 +25,7 @@ test "a bad line is refused by its number, with its reason and no charts" {
   )
 
   tab = open_tab("/")
-  try_numbers(tab, "Rent: 5\n\n{line}")
+  enter_numbers(tab, "Rent: 5\n\n{line}")
   expect text_of(tab, "#problem") == "Line 3: {reason}" and tab.count(css(".chart, .legend")) == 0
   expect tab.attribute("Your numbers", "aria-invalid") == "true"
 
@@ -42,14 +42,14 @@ test "too few values, too many and all zeros are refused" {
   )
 
   tab = open_tab("/")
-  try_numbers(tab, text)
+  enter_numbers(tab, text)
   expect text_of(tab, "#problem") == reason and tab.count(css(".chart, .legend")) == 0
 }
 
 test "the text is kept through a reload and Start over, even if it's refused or empty" {
   text = each(budget, " Rent: 5\n\nFood 3\n", "")
   tab = finish_known_game()
-  try_numbers(tab, text)
+  enter_numbers(tab, text)
   tab.reload()
   expect tab.value("Your numbers") == text
 
@@ -63,7 +63,7 @@ test "the text is kept through a reload and Start over, even if it's refused or 
 
 test "her numbers change nothing in a game, even one that's being played in another tab" {
   trying = open_tab("/")
-  try_numbers(trying, budget)
+  enter_numbers(trying, budget)
   playing = start_known_game()
   for at in 0..5 {
     (saved, shown) = (playing.stored(:local, "game"), playing.screen())
@@ -79,7 +79,7 @@ test "her numbers change nothing in a game, even one that's being played in anot
 
 test "two tabs share the text" {
   (first, second) = (open_tab("/"), open_tab("/"))
-  try_numbers(first, budget)
+  enter_numbers(first, budget)
   second.click("Try my own numbers")
   expect second.value("Your numbers") == budget
   second.type("Your numbers", "A: 1\nB: 2")
@@ -89,7 +89,7 @@ test "two tabs share the text" {
 test "the screen follows her typing when nothing can be saved, and says so" {
   tab = open_tab("/")
   tab.set_storage_full(true)
-  try_numbers(tab, "A: 1\nB: 4")
+  enter_numbers(tab, "A: 1\nB: 4")
   expect tab.texts(css(".percentage"))[..2] == ["25%", "100%"]
   expect tab.is_visible("Your changes couldn't be saved on this device.")
 }
