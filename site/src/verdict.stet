@@ -139,8 +139,8 @@ fn sharing(standings: [Standing], shared_place: Int) -> List<Standing> {
   standings.filter(other => other.place == shared_place)
 }
 
-fn in_prose(named: [Standing]) -> Text {
+pub fn in_prose(named: [Standing], conjunction: Str = "and") -> Text {
   names = named.map(standing => standing.score.form.in_prose())
   if names.size < 2 { return names.join("") }
-  "{names[..names.size - 1].join(", ")} and {names[names.size - 1]}"
+  "{names[..names.size - 1].join(", ")} {conjunction} {names[names.size - 1]}"
 }
