@@ -9,9 +9,17 @@ h1 { margin: 0; font-size: clamp(2rem, 4.4vw, 3rem); line-height: 1.05; outline:
 #problem { font-weight: 600 }
 
 .charts { display: grid; grid-template-columns: minmax(0, 1fr); gap: 1.25rem }
-section { padding: clamp(0.75rem, 2.5vw, 1.5rem) }
+.banner { padding: 1rem clamp(0.75rem, 2.5vw, 1.5rem); border-radius: 1rem; background: var(--sun) }
+.advice { font: 700 1.35rem / 1.3 var(--font-heading) }
+.invitation { display: flex; flex-wrap: wrap; align-items: center; gap: 0.75rem }
+.invitation p { flex: 1 1 16rem }
+
+section { display: grid; grid-template-columns: minmax(0, 1fr); gap: 0.5rem; padding: clamp(0.75rem, 2.5vw, 1.5rem) }
 h2 { display: flex; align-items: center; gap: 0.5rem; margin: 0; font-size: 1.4rem }
 figure { margin: 0 }
+.standing { color: var(--muted-foreground) }
+.standing b { color: var(--foreground); white-space: nowrap }
+.gap { padding-inline-start: 0.6rem; border-inline-start: 4px solid var(--sun); overflow-wrap: anywhere; white-space: pre-wrap }
 
 @media (width < 56rem) {
   .try-numbers { grid-template-columns: minmax(0, 1fr) }

@@ -1,10 +1,17 @@
 // "Try my own numbers": a box to type them in, and what they look like in each form.
 import icons { Icon }
+import ../advice
 import ../charts/own_chart { OwnChart }
+import ../deck { set_size }
 import ../forms { Form }
+import ../game { Answer }
+import ../gaps
 import ../numbers { Numbers, Refusal }
 import ../own_numbers
 import ../portions
+import ../ranking
+import ../session
+import ../verdict { tenths }
 import ./league { FormIcon }
 
 type Reading = accepted(Numbers) | refused(Refusal)
@@ -53,13 +60,67 @@ view NumbersBox(reading: Reading) {
 
 view Charts(numbers: Numbers) {
   <div class="charts">
-    for form in Form.all {
-      <section class="paper card-{form.name}">
-        <h2><FormIcon form={form}/>{form.title}</h2>
-        <figure class="drawn">
-          <OwnChart form={form} portions={portions.of_numbers(numbers)}/>
-        </figure>
-      </section>
+    if session.current.finished_sets() > 0 {
+      <Ranked numbers={numbers} answers={session.current.answers()}/>
+    } else {
+      <Invitation/>
+      for form in Form.all {
+        <Card form={form}>
+          <figure class="drawn">
+            <OwnChart form={form} portions={portions.of_numbers(numbers)}/>
+          </figure>
+        </Card>
+      }
     }
   </div>
+}
+
+view Invitation() {
+  <div class="banner invitation">
+    <p>
+      "Finish {set_size} charts, and you’ll see these through your own eyes, with advice on which to use."
+    </p>
+    <button
+      class="primary"
+      on.click={
+        session.play()
+        own_numbers.close()
+      }
+    >
+      if session.current.guesses.is_empty() { "Test my eyes" } else { "Carry on" }
+    </button>
+  </div>
+}
+
+view Ranked(numbers: Numbers, answers: List<Answer>) {
+  live standings = ranking.of_answers(answers)
+
+  <p class="banner advice" role="status">{advice.in_words(@standings, numbers)}</p>
+  for standing in @standings key standing.score.form {
+    score = standing.score
+    <Card form={score.form}>
+      <p class="standing">
+        "Place "
+        <b class="place">{verdict.place(@standings, standing)}</b>
+        ", with an average miss of "
+        <b class="error">"{tenths(score.error)} ± {tenths(score.scatter)}"</b> " points"
+      </p>
+      <figure class="drawn">
+        <OwnChart form={score.form} portions={portions.of_numbers(numbers)}/>
+      </figure>
+      for gap in gaps.fine_gaps(numbers, score.error) key gap.larger.name {
+        <p class="gap">
+          "The gap between " <bdi>{gap.larger.name}</bdi> " and " <bdi>{gap.smaller.name}</bdi>
+          " is within your average miss."
+        </p>
+      }
+    </Card>
+  }
+}
+
+view Card(form: Form, children: view()) {
+  <section class="paper card-{form.name}">
+    <h2><FormIcon form={form}/>{form.title}</h2>
+    children()
+  </section>
 }

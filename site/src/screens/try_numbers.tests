@@ -1,6 +1,10 @@
-import test_tabs { css, open_tab }
+import test_tabs { BrowserTab, css, open_tab }
+import ../forms { Form }
 import ../helpers { budget }
-import ../player { finish_known_game, guess, start_known_game, text_of, enter_numbers }
+import ../player {
+  finish_known_game, finish_too_high, guess, start_known_game, text_of, enter_numbers,
+}
+import ../ruler
 
 with test_tabs
 
@@ -92,4 +96,133 @@ test "the screen follows her typing when nothing can be saved, and says so" {
   enter_numbers(tab, "A: 1\nB: 4")
   expect tab.texts(css(".percentage"))[..2] == ["25%", "100%"]
   expect tab.is_visible("Your changes couldn't be saved on this device.")
+}
+
+// These are the guesses of a player who's clearly best with aligned bars and worst with balloons.
+const five_places = [
+  [2, -2, 2, -2, 2, -2],
+  [3, -3, 3, -5, 5, -5],
+  [5, -5, 5, -7, 7, -7],
+  [23, 25, 22, 19, 11, 4],
+  [-8, -14, -15, -14, -9, -4],
+]
+
+const five_errors = "2.0 ± 0.0 | 4.0 ± 0.5 | 6.0 ± 0.5 | 10.7 ± 1.8 | 17.3 ± 3.4"
+const use_aligned = "Use aligned bars rather than stacked bars, pie slices, shades or balloons."
+
+fn gap(larger: Str, smaller: Str) -> Text {
+  "The gap between {larger} and {smaller} is within your average miss."
+}
+
+fn gaps_in(tab: BrowserTab, form: Form) -> List<Text> { tab.texts(css(".card-{form.name} .gap")) }
+
+fn pause_after_29(tab: BrowserTab) {
+  for _ in 0..29 { guess(tab, 100) }
+  tab.click("Pause")
+}
+
+fn expect_unranked_budget(tab: BrowserTab) {
+  expect text_of(tab, "h2") == "Aligned bars | Stacked bars | Pie slices | Balloons | Shades"
+  expect tab.texts(css(".percentage")).join(" ") + " " == "100% 36% 96% 34% <1% 0% ".repeat(5)
+  expect tab.count(css(".chart")) == 5 and tab.count(css(".invitation")) == 1
+  expect tab.count(css(".standing, .gap, .advice")) == 0
+}
+
+test "with no set finished, the forms are in their usual order, with an invitation to play" {
+  is_paused = each(false, true)
+  tab = open_tab("/")
+  if is_paused {
+    tab.click("Test my eyes")
+    pause_after_29(tab)
+  }
+
+  enter_numbers(tab, budget)
+  expect_unranked_budget(tab)
+  tab.click(if is_paused { "Carry on" } else { "Test my eyes" })
+  expect tab.is_visible(if is_paused { "Chart 30 of 30" } else { "Chart 1 of 30" })
+}
+
+test "with a ranking, the forms are in its order with their fine gaps, whatever is half played" {
+  tab = finish_too_high(five_places)
+  if each(false, true) {
+    tab.click("Sharpen it with 30 more charts")
+    pause_after_29(tab)
+  }
+
+  enter_numbers(tab, budget)
+  expect text_of(tab, ".advice:first-child") == use_aligned and tab.count(css(".invitation")) == 0
+  expect text_of(tab, "h2") == "Aligned bars | Stacked bars | Pie slices | Shades | Balloons"
+  expect text_of(tab, ".place") == "1 | 2 | 3 | 4 | 5" and text_of(tab, ".error") == five_errors
+  expect gaps_in(tab, :aligned) == [] and gaps_in(tab, :stacked) == [gap("Rent", "Wages")]
+  for form in [Form.slices, Form.shades, Form.balloons] {
+    expect gaps_in(tab, form) == [gap("Rent", "Wages"), gap("Food", "Travel")]
+  }
+
+  for form in Form.all {
+    drawn = ".card-{form.name} .drawn"
+    expect text_of(tab, "{drawn} .percentage") == "100% | 36% | 96% | 34% | <1% | 0%"
+    expect ruler.percentages(ruler.own_sizes(tab, "{drawn} .form-{form.name}"))
+      == [100, 36, 96, 34, 0, 0]
+  }
+}
+
+test "a gap of exactly the error is fine, and one that only shows the same percentage isn't" {
+  tab = finish_too_high(five_places)
+  enter_numbers(tab, "C: 98\nA: 100\nB: 98")
+  for form in Form.all { expect gaps_in(tab, form) == [gap("A", "C")] }
+  expect text_of(tab, ".advice") == "{use_aligned} Print the figures too."
+
+  tab.type("Your numbers", "C: 97.999\nA: 100\nB: 97.999")
+  expect text_of(tab, ".card-aligned .percentage") == "98% | 100% | 98%"
+  expect gaps_in(tab, :aligned) == [] and gaps_in(tab, :stacked) == [gap("A", "C")]
+  expect text_of(tab, ".advice") == use_aligned
+}
+
+test "when all five share a place, the advice passes over a form that's clearly ahead of none" {
+  tab = finish_too_high([
+    [12, 0, 0, 0, 0, 0],
+    [3, -3, 3, -3, 3, -3],
+    [3, -3, 3, -5, 5, -4],
+    [5, -5, 5, -7, 7, -7],
+    [60, 0, 0, 0, 0, 0],
+  ])
+
+  enter_numbers(tab, "A: 100\nB: 97")
+  expect text_of(tab, ".error") == "2.0 ± 2.0 | 3.0 ± 0.0 | 3.8 ± 0.5 | 6.0 ± 0.5 | 10.0 ± 10.0"
+  expect tab.texts(css(".place")) == List.filled(5, "=1")
+  expect text_of(tab, ".advice") == "Use stacked bars rather than balloons. Print the figures too."
+}
+
+test "when it's too close to call, the advice favors no form" {
+  uneven = [2, 2, 2, 4, 4, 4]
+  tab = finish_too_high([[2; 6], uneven, uneven, uneven, [30, 0, 0, 0, 0, 0]])
+  enter_numbers(tab, budget)
+  expect text_of(tab, ".advice") == "Your ranking favors no form."
+  tab.type("Your numbers", "A: 100\nB: 98")
+  expect text_of(tab, ".advice") == "Your ranking favors no form. Print the figures too."
+}
+
+test "trying numbers leaves the ranking as it was, and Start over leaves the numbers" {
+  tab = finish_too_high(five_places)
+  results = tab.screen()
+  enter_numbers(tab, budget)
+  tab.reload()
+  tab.click("Back")
+  expect text_of(tab, ".error") == five_errors and tab.screen() == results
+
+  tab.click("Start over")
+  tab.click("Erase my guesses")
+  tab.click("Try my own numbers")
+  expect tab.value("Your numbers") == budget
+  expect_unranked_budget(tab)
+}
+
+test "the screen follows a game that another tab finishes or erases" {
+  trying = open_tab("/")
+  enter_numbers(trying, budget)
+  playing = finish_too_high(five_places)
+  expect text_of(trying, ".advice") == use_aligned
+  playing.click("Start over")
+  playing.click("Erase my guesses")
+  expect_unranked_budget(trying)
 }
