@@ -39,6 +39,8 @@ fn misfit(answers: [Answer], power: F64) -> F64 {
 
 fn bend(percent: F64, power: F64) -> F64 { 100.0 * (percent / 100.0).pow(power) }
 
+pub fn Eye.has_steady_bend(self) -> Bool { @lean is :swells | :shrinks }
+
 // What a true percentage looks like.
 pub fn Eye.sees(self, percent: Int) -> F64 { bend(F64(percent), @power) }
 

@@ -40,6 +40,25 @@ spec fn is_portion_of(portion: Portion, value: Value, largest: Int) -> Bool {
     }
 }
 
+// An exact half can come out just under in floating point, as the root of 2.1025% does. This much
+// makes up for that.
+const float_error = 1e-13
+
+// The numbers as they look to an eye with this power. Nothing is rounded until they've been bent.
+pub fn bent(numbers: Numbers, power: F64) -> List<Portion> {
+  largest = F64(numbers.largest())
+  numbers.values.map(value => {
+    seen = (F64(value.amount) / largest).pow(power)
+    Portion {
+      name: value.name,
+      share: Share(nearest(F64(full_share) * seen)),
+      percentage: percentage(value, nearest(100.0 * seen + float_error)),
+    }
+  })
+}
+
+fn nearest(x: F64) -> Int { x.round().to_int() else panic("a share isn't a number") }
+
 fn percentage(value: Value, rounded: Int) -> Percentage {
   if rounded == 0 and value.amount > 0 { :under_one } else { :whole(rounded) }
 }

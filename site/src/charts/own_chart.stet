@@ -12,7 +12,8 @@ import ./spacing
 
 const badge_radius = 17.0
 
-pub view OwnChart(form: Form, portions: List<Portion>) {
+// A chart and its redrawing are each other's `twin`, so that they can share a scale.
+pub view OwnChart(form: Form, portions: List<Portion>, twin: List<Portion> = []) {
   live shares = portions.map(portion => portion.share)
 
   <div class="own-chart" class.colorless={form == :shades}>
@@ -24,7 +25,7 @@ pub view OwnChart(form: Form, portions: List<Portion>) {
     >
       match form {
         :aligned => <Aligned shares={@shares}/>
-        :stacked => <Stack shares={@shares}/>
+        :stacked => <Stack shares={@shares} twin_total={twin.sum(portion => Int(portion.share))}/>
         :slices => <Pie shares={@shares}/>
         :balloons => <Balloons shares={@shares}/>
         :shades => <Shades shares={@shares}/>
@@ -50,8 +51,8 @@ view Aligned(shares: List<Share>) {
   <ZeroLine/>
 }
 
-view Stack(shares: List<Share>) {
-  live scale = full_height / F64(shares.sum())
+view Stack(shares: List<Share>, twin_total: Int) {
+  live scale = full_height / F64(max(shares.sum(), twin_total))
   live spans = marks.stack(shares.map(share => Int(share)))
   live badge_heights = spacing.along_line(
     @spans.map(span => span.middle() * @scale),

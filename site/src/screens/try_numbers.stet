@@ -8,6 +8,7 @@ import ../game { Answer }
 import ../gaps
 import ../numbers { Numbers, Refusal }
 import ../own_numbers
+import ../perception
 import ../portions
 import ../ranking
 import ../session
@@ -105,9 +106,7 @@ view Ranked(numbers: Numbers, answers: List<Answer>) {
         ", with an average miss of "
         <b class="error">"{tenths(score.error)} ± {tenths(score.scatter)}"</b> " points"
       </p>
-      <figure class="drawn">
-        <OwnChart form={score.form} portions={portions.of_numbers(numbers)}/>
-      </figure>
+      <DrawnAndSeen form={score.form} numbers={numbers} answers={answers}/>
       for gap in gaps.fine_gaps(numbers, score.error) key gap.larger.name {
         <p class="gap">
           "The gap between " <bdi>{gap.larger.name}</bdi> " and " <bdi>{gap.smaller.name}</bdi>
@@ -115,6 +114,31 @@ view Ranked(numbers: Numbers, answers: List<Answer>) {
         </p>
       }
     </Card>
+  }
+}
+
+view DrawnAndSeen(form: Form, numbers: Numbers, answers: List<Answer>) {
+  live eye = perception.fit(answers.filter(answer => answer.question.form == form))
+  live drawn = portions.of_numbers(numbers)
+
+  if @eye.has_steady_bend() {
+    seen = portions.bent(numbers, @eye.power)
+    <div class="pair">
+      <figure class="drawn">
+        <figcaption>"What you’d draw"</figcaption>
+        <OwnChart form={form} portions={@drawn} twin={seen}/>
+      </figure>
+      <figure class="seen">
+        <figcaption>"What you seem to see"</figcaption>
+        <OwnChart form={form} portions={seen} twin={@drawn}/>
+      </figure>
+    </div>
+    <p class="bend">
+      "You have a steady bend with {form.in_prose()}, so the redrawing raises each share of the largest to the power {@eye.power.to_fixed(2)}."
+    </p>
+  } else {
+    <figure class="drawn"><OwnChart form={form} portions={@drawn}/></figure>
+    <p class="bend">"You have no steady bend with {form.in_prose()}, so they aren’t redrawn."</p>
   }
 }
 

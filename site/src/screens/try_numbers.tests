@@ -125,7 +125,7 @@ fn expect_unranked_budget(tab: BrowserTab) {
   expect text_of(tab, "h2") == "Aligned bars | Stacked bars | Pie slices | Balloons | Shades"
   expect tab.texts(css(".percentage")).join(" ") + " " == "100% 36% 96% 34% <1% 0% ".repeat(5)
   expect tab.count(css(".chart")) == 5 and tab.count(css(".invitation")) == 1
-  expect tab.count(css(".standing, .gap, .advice")) == 0
+  expect tab.count(css(".standing, .seen, .bend, .gap, .advice")) == 0
 }
 
 test "with no set finished, the forms are in their usual order, with an invitation to play" {
@@ -142,7 +142,7 @@ test "with no set finished, the forms are in their usual order, with an invitati
   expect tab.is_visible(if is_paused { "Chart 30 of 30" } else { "Chart 1 of 30" })
 }
 
-test "with a ranking, the forms are in its order with their fine gaps, whatever is half played" {
+test "with a ranking, the forms are in its order and seen through her eyes, whatever is half played" {
   tab = finish_too_high(five_places)
   if each(false, true) {
     tab.click("Sharpen it with 30 more charts")
@@ -164,6 +164,63 @@ test "with a ranking, the forms are in its order with their fine gaps, whatever 
     expect ruler.percentages(ruler.own_sizes(tab, "{drawn} .form-{form.name}"))
       == [100, 36, 96, 34, 0, 0]
   }
+
+  for (form, labels, sizes) in [
+    (Form.shades, "100% | 22% | 94% | 20% | <1% | 0%", [100, 22, 94, 20, 0, 0]),
+    (Form.balloons, "100% | 60% | 98% | 58% | 5% | 0%", [100, 60, 98, 58, 5, 0]),
+  ] {
+    seen = ".card-{form.name} .seen"
+    expect text_of(tab, "{seen} .percentage") == labels
+    expect ruler.percentages(ruler.own_sizes(tab, "{seen} .form-{form.name}")) == sizes
+  }
+
+  expect tab.count(css(".seen")) == 2
+  expect tab.texts(css(".bend")) == [
+    "You have no steady bend with aligned bars, so they aren’t redrawn.",
+    "You have no steady bend with stacked bars, so they aren’t redrawn.",
+    "You have no steady bend with pie slices, so they aren’t redrawn.",
+    "You have a steady bend with shades, so the redrawing raises each share of the largest to the power 1.50.",
+    "You have a steady bend with balloons, so the redrawing raises each share of the largest to the power 0.50.",
+  ]
+}
+
+test "any form can be redrawn, and the largest value keeps its size, unless it's a slice" {
+  tab = finish_too_high([five_places[3]; 5])
+  enter_numbers(tab, "A: 25\nB: 100\nC: 4")
+  for form in Form.all {
+    drawn = ruler.own_sizes(tab, ".drawn .form-{form.name}")
+    seen = ruler.own_sizes(tab, ".seen .form-{form.name}")
+    expect ruler.percentages(drawn) == [25, 100, 4] and ruler.percentages(seen) == [50, 100, 20]
+    expect form == :slices or seen[1] == drawn[1]
+  }
+}
+
+test "a player who made no error has no bend to draw" {
+  tab = finish_too_high([[0; 6]; 5])
+  enter_numbers(tab, budget)
+  expect tab.count(css(".seen, .gap")) == 0
+  expect text_of(tab, ".bend").count("no steady bend") == 5
+}
+
+test "multiplying her numbers by one factor changes nothing below the box" {
+  tab = finish_too_high(five_places)
+  enter_numbers(tab, budget)
+  (words, drawings) = (text_of(tab, ".charts"), all_sizes(tab))
+  tab.type(
+    "Your numbers",
+    each(
+      "Rent: 2.4\nFood: 0.864\nWages: 2.304\nTravel: 0.817\nStamps: 0.006\nFines: 0",
+      "Rent: 840,000,000,000\nFood: 302,400,000,000\nWages: 806,400,000,000\nTravel: 285,950,000,000\nStamps: 2,100,000,000\nFines: 0",
+    ),
+  )
+
+  expect text_of(tab, ".charts") == words and all_sizes(tab) == drawings
+}
+
+fn all_sizes(tab: BrowserTab) -> List<F64> {
+  charts = Form.all.map(form => ".drawn .form-{form.name}")
+    + [".seen .form-shades", ".seen .form-balloons"]
+  charts.flat_map(chart => ruler.own_sizes(tab, chart))
 }
 
 test "a gap of exactly the error is fine, and one that only shows the same percentage isn't" {
