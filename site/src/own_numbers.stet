@@ -18,6 +18,9 @@ pub live is_open = @saved_is_open.value
 
 pub fn set_text(typed: Str) { @saved_text.set(typed) }
 
-pub fn open() { @saved_is_open.set(true) }
+pub fn open() {
+  @saved_is_open.set(true)
+  Window.scroll("html", 0, 0)
+}
 
 pub fn close() { @saved_is_open.set(false) }

@@ -14,7 +14,7 @@ h3 { display: flex; align-items: center; gap: 0.5rem; margin: 0; font-size: 1.2r
 .grid { stroke: #e6e1d8 }
 .miss { fill: #f08b7f }
 .whisker, .cap { stroke: var(--foreground); stroke-width: 2 }
-.unit { grid-column: plot; color: var(--muted-foreground); font-size: 0.8rem; text-align: center }
+.unit { grid-area: plot-end / plot / auto; color: var(--muted-foreground); font-size: 0.8rem; text-align: center }
 text { fill: var(--muted-foreground); font-size: 0.8rem; text-anchor: middle }
 
 @media (width < 56rem) {

@@ -56,7 +56,16 @@ test "the axis is in points, and ticks in round steps that leave room for every 
   expect text_of(tab, ".axis text") == ticks and text_of(tab, ".axis .unit") == "points"
 }
 
-test "an axis that used to tick in 13s ticks in 20s" {
+test "the axis's unit is under its ticks, on a phone too" {
+  tab = finish_known_game()
+  for width in [360, 1280] {
+    tab.resize(width, 640)
+    (ticks, unit) = (tab.bounding_box(css(".axis .plot")), tab.bounding_box(css(".axis .unit")))
+    expect unit.y >= ticks.y + ticks.height and unit.x == ticks.x and unit.width == ticks.width
+  }
+}
+
+test "misses of over 50 points get an axis that ticks in 20s" {
   tab = start_known_game()
   play_set(tab, (_, ratio) => if ratio < 50 { ratio + 62 } else { max(ratio - 62, 0) })
   expect text_of(tab, "li:last-child .error") == "60.7 ± 1.4"

@@ -31,6 +31,7 @@ pub view TryNumbers() {
         "Back"
       </button>
       <h1 tabindex="-1" autofocus>"Try my own numbers"</h1>
+      <p>"See them in all five forms, each as a percentage of the largest."</p>
     </header>
     <NumbersBox reading={@reading}/>
     if @reading is :accepted(accepted) { <Charts numbers={accepted}/> }

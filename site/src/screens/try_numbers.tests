@@ -1,6 +1,6 @@
 import test_tabs { BrowserTab, css, open_tab }
 import ../forms { Form }
-import ../helpers { budget }
+import ../helpers { budget, lines_for }
 import ../player {
   finish_known_game, finish_too_high, guess, start_known_game, text_of, enter_numbers,
 }
@@ -282,4 +282,20 @@ test "the screen follows a game that another tab finishes or erases" {
   playing.click("Start over")
   playing.click("Erase my guesses")
   expect_unranked_budget(trying)
+}
+
+test "on a small phone it opens at its top, and long names fit in the redrawings and the gaps" {
+  set_time_limit(120s)
+  tab = finish_too_high(five_places)
+  tab.resize(320, 480)
+  tab.scroll_by(css("html"), 0.0, each(70.0, 300.0))
+  tab.click("Try my own numbers")
+  expect tab.bounding_box("Back").y >= 0.0
+
+  close_values = lines_for([100, 99, 98, 97, 96, 95, 94, 93])
+  tab.type("Your numbers", close_values.replace("Item ", "W".repeat(23)))
+  expect gaps_in(tab, :balloons).size == 7 and not tab.overflows_horizontally(css("html"))
+  for form in Form.all {
+    expect not tab.overflows_horizontally(css(".card-{form.name}"))
+  }
 }
