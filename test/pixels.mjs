@@ -148,8 +148,10 @@ async function compareSettings(tab) {
     ["quiz", { seed: 7, guesses: [50], is_playing: true }, "main", 2],
     ["results", finished, "main", 9],
     ["second look", finished, "dialog[open]", 1, ".guess"],
+    // This comes last, since a reload stays on it. Always guessing 90 is a steady bend in every form.
+    ["own numbers", { ...finished, guesses: Array(30).fill(90) }, ".try-numbers", 10, "header .primary + button"],
   ];
-  await send("Emulation.setDeviceMetricsOverride", { width: 1100, height: 2400, deviceScaleFactor: 1, mobile: false });
+  await send("Emulation.setDeviceMetricsOverride", { width: 1100, height: 4000, deviceScaleFactor: 1, mobile: false });
   for (const [screen, game, within, count, opener] of screens) {
     await openGame(tab, game);
     if (opener) await run(`document.querySelector("${opener}").click()`);
@@ -172,6 +174,31 @@ async function compareSettings(tab) {
       }
     }
   }
+}
+
+// There's no limit on what can be pasted, so this is about as much as the browser will keep.
+async function pasteTooMuch(tab) {
+  const { run, until } = tab;
+  await openGame(tab, { seed: 7, guesses: Array(90).fill(50), is_playing: false });
+  await until(`document.querySelector("#numbers") !== null`);
+  const pastes = [
+    [`Array.from({ length: 200_000 }, (_, at) => "Item " + at + ": 1,234.5").join("\\n")`, "Give at most 8 values. There are 200,000 here."],
+    [`"A: 1\\nB: " + "9".repeat(1_000_000)`, "Line 2: A number has to be below a trillion."],
+    [`"é".repeat(1_000_000) + ": 1"`, "Line 1: A name can have at most 24 characters."],
+    [`"A: 1\\nB: 2"`, ""],
+  ];
+  for (const [text, problem] of pastes) {
+    const began = Date.now();
+    await run(`{
+      const box = document.querySelector("#numbers");
+      box.value = ${text};
+      box.dispatchEvent(new Event("input", { bubbles: true }));
+    }`);
+    await until(`document.querySelector("#problem").textContent === "${problem}"`);
+    console.log(`${Date.now() - began} ms: ${problem || "charted"}`);
+  }
+  assert.equal(await run(`JSON.parse(localStorage.game).guesses.length`), 90);
+  await run(`document.querySelector("header button").click()`);
 }
 
 async function play(tab) {
@@ -262,6 +289,7 @@ const exited = once(chromium, "exit");
 try {
   const checked = openTab(chromium).then(async (tab) => {
     await compareSettings(tab);
+    await pasteTooMuch(tab);
     await play(tab);
   });
   await Promise.race([checked, exited.then(() => assert.fail("Chromium stopped early"))]);
