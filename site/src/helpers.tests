@@ -18,7 +18,9 @@ pub const budget = """
 
 // Types these thousandths as "Item 1", "Item 2" and so on.
 pub fn lines_for(amounts: [Int]) -> Text {
-  List.filled_by(amounts.size, at => {
-    "Item {at + 1}: {amounts[at] / 1000}.{(amounts[at] % 1000).zero_pad(3)}"
-  }).join("\n")
+  List
+    .filled_by(amounts.size, at => {
+      "Item {at + 1}: {amounts[at] / 1000}.{(amounts[at] % 1000).zero_pad(3)}"
+    })
+    .join("\n")
 }

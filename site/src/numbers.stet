@@ -29,6 +29,30 @@ pub fn Numbers.largest(self) -> Thousandths {
   @values.map(value => value.amount).max() else panic("there are no values")
 }
 
+// `b` is `a` with every number multiplied by one factor, which needn't be whole.
+pub spec fn is_scaled(a: Numbers, b: Numbers, times: Int, over: Int) -> Bool {
+  times > 0 and over > 0 and a.values.size == b.values.size and every at, value in a.values {
+    b.values[at].name == value.name and b.values[at].amount * over == value.amount * times
+  }
+}
+
+// Scaling two numbers alike doesn't change how any multiples of them compare.
+pub proof fn scale_keeps_order(
+  from: (Int, Int),
+  to: (Int, Int),
+  times: Int,
+  over: Int,
+  m: Int,
+  n: Int,
+) {
+  require times > 0 and over > 0
+  require to.0 * over == from.0 * times and to.1 * over == from.1 * times
+  claim (m * from.0 < n * from.1) == (m * to.0 < n * to.1)
+  claim (m * from.0 > n * from.1) == (m * to.0 > n * to.1)
+
+  prove (m * to.0 - n * to.1) * over == (m * from.0 - n * from.1) * times
+}
+
 pub table Flaw      | reason: Str {
   no_divider        | "Put a colon or a tab between the name and the number."
   no_name           | "The name is missing."
@@ -58,6 +82,8 @@ pub fn Refusal.message(self) -> Text {
 pub fn parse(text: Str) -> Numbers {
   var values = List<Value>(), names = Set<Text>()
   for at, line in text.lines() {
+    invariant has_no_repeats(values) and every earlier in values { names.has(earlier.name) }
+
     if unicode.trim(line).is_empty() { continue }
     value = parse_line(line) catch flaw { fail Refusal.bad_line(at + 1, flaw) }
     if names.has(value.name) { fail Refusal.bad_line(at + 1, :repeated_name) }

@@ -1,5 +1,5 @@
 // Turns the player's own numbers into shares of the largest, which is all that her charts show.
-import ./numbers { Numbers, Value }
+import ./numbers { Numbers, Value, is_scaled, scale_keeps_order }
 
 // The share of the largest value. It's large so that rounding can't add up round a pie.
 pub const full_share = 1_000_000
@@ -38,6 +38,52 @@ spec fn is_portion_of(portion: Portion, value: Value, largest: Int) -> Bool {
       :whole(percent) => (percent == 0) == (value.amount == 0)
         and -largest < 2 * (percent * largest - 100 * value.amount) <= largest
     }
+}
+
+// Her charts look the same in dollars as in cents.
+pub proof fn scale_changes_no_portion(a: Numbers, b: Numbers, times: Int, over: Int) {
+  require is_scaled(a, b, times, over)
+  claim of_numbers(a) == of_numbers(b)
+
+  prove b.largest() * over == a.largest() * times
+  prove every at in 0..a.values.size { of_numbers(a)[at] == of_numbers(b)[at] } by {
+    same_portion(
+      of_numbers(a)[at],
+      of_numbers(b)[at],
+      a.values[at],
+      b.values[at],
+      a.largest(),
+      b.largest(),
+      times,
+      over,
+    )
+  }
+}
+
+proof fn same_portion(
+  p: Portion,
+  q: Portion,
+  a: Value,
+  b: Value,
+  a_largest: Int,
+  b_largest: Int,
+  times: Int,
+  over: Int,
+) {
+  require is_portion_of(p, a, a_largest) and is_portion_of(q, b, b_largest) and a.name == b.name
+  require times > 0 and over > 0
+  require b.amount * over == a.amount * times and b_largest * over == a_largest * times
+  claim p == q
+
+  // Each rounding lies between two bounds, and the scaled value lies between the same two.
+  (from, to) = ((a.amount, a_largest), (b.amount, b_largest))
+  scale_keeps_order(from, to, times, over, full_share, p.share)
+  scale_keeps_order(from, to, times, over, full_share, p.share + 1)
+  prove p.share == q.share
+  percent = if p.percentage is :whole(whole) { whole } else { 0 }
+  scale_keeps_order(from, to, times, over, 200, 2 * percent - 1)
+  scale_keeps_order(from, to, times, over, 200, 2 * percent + 1)
+  scale_keeps_order(from, to, times, over, 1, 0)
 }
 
 // An exact half can come out just under in floating point, as the root of 2.1025% does. This much
