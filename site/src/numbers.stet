@@ -49,8 +49,6 @@ pub proof fn scale_keeps_order(
   require to.0 * over == from.0 * times and to.1 * over == from.1 * times
   claim (m * from.0 < n * from.1) == (m * to.0 < n * to.1)
   claim (m * from.0 > n * from.1) == (m * to.0 > n * to.1)
-
-  prove (m * to.0 - n * to.1) * over == (m * from.0 - n * from.1) * times
 }
 
 pub table Flaw      | reason: Str {

@@ -79,11 +79,9 @@ proof fn same_portion(
   (from, to) = ((a.amount, a_largest), (b.amount, b_largest))
   scale_keeps_order(from, to, times, over, full_share, p.share)
   scale_keeps_order(from, to, times, over, full_share, p.share + 1)
-  prove p.share == q.share
   percent = if p.percentage is :whole(whole) { whole } else { 0 }
   scale_keeps_order(from, to, times, over, 200, 2 * percent - 1)
   scale_keeps_order(from, to, times, over, 200, 2 * percent + 1)
-  scale_keeps_order(from, to, times, over, 1, 0)
 }
 
 // An exact half can come out just under in floating point, as the root of 2.1025% does. This much
