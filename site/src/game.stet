@@ -10,6 +10,8 @@ pub type Guess = Int where 0 <= it <= 100
 // Where a question comes in the whole game, counting from zero.
 pub type Position = Int where 0 <= it < max_sets * set_size
 
+pub const max_strikes = 2
+
 pub data Answer { position: Position, question: Question, guess: Guess }
 
 // How many points too high the guess was. It's negative for one that was too low.
@@ -21,17 +23,30 @@ pub type Game {
   pub readonly is_playing: Bool,
   // How many questions the player has gone back from the first unanswered one.
   pub readonly steps_back: Int = 0,
+  // The guesses that the player has struck out as slips.
+  pub readonly struck: List<Position> = [],
 }
   claim @guesses.size <= max_sets * set_size
   claim if @is_playing { @guesses.size < max_sets * set_size }
   // A finished set has had its right answers shown, so there's no going back into it.
   claim 0 <= @steps_back <= @guesses.size % set_size
+  claim @struck.size <= max_strikes
+  // This is spelled out, since a claim that uses `all_distinct` isn't tested when a save is read.
+  // allow(slow-guard): the claim above has already refused a long list.
+  claim every later in 0..@struck.size {
+    every earlier in 0..later { @struck[earlier] != @struck[later] }
+  }
+  // Only a guess in a finished set can be struck.
+  claim every position in @struck { position < @guesses.size / set_size * set_size }
   // Only `erase` can lose a guess, or make it another game.
   claim every method except [erase] { @seed == old @seed and @guesses.size >= old @guesses.size }
+  // Playing on neither adds a strike nor loses one.
+  claim every method except [strike, count_again, erase] { @struck == old @struck }
 
 pub Game is Json
 
 pub type AlreadyGone {}
+pub type TooManyStrikes {}
 
 pub fn Game.new(seed: u32) -> Game { Game { seed, guesses: [], is_playing: false } }
 
@@ -120,9 +135,37 @@ pub fn Game.go_back(edit self) {
 pub fn Game.erase(edit self, asked_about: Game) {
   claim succeeds == (old @seed == asked_about.seed and old @guesses.size > 0)
   claim if fails { identical(self, old self) } else { @guesses.is_empty() and not @is_playing }
+  claim if succeeds { @struck.is_empty() }
 
   if @seed != asked_about.seed or @guesses.is_empty() { fail AlreadyGone {} }
   self = Game(0)
+}
+
+pub fn Game.has_strike_left(self) -> Bool {
+  claim result == (@struck.size < 2)
+
+  @struck.size < max_strikes
+}
+
+// A strike that's sent twice counts once, and one at a guess that isn't scored does nothing.
+pub fn Game.strike(edit self, position: Position) {
+  spec is_counted = position < old @finished_sets() * set_size and not (old @struck).has(position)
+  claim fails == (is_counted and old @struck.size == 2)
+  claim @struck == if succeeds and is_counted { old @struck + [position] } else { old @struck }
+
+  // Striking changes and loses no guess.
+  claim identical(self, Game { ..old self, struck: @struck })
+
+  if position >= @finished_sets() * set_size or @struck.has(position) { return }
+  if not @has_strike_left() { fail TooManyStrikes {} }
+  @struck.push(position)
+}
+
+pub fn Game.count_again(edit self, position: Position) {
+  claim @struck == (old @struck).filter(other => other != position)
+  claim identical(self, Game { ..old self, struck: @struck })
+
+  @struck.retain(other => other != position)
 }
 
 pub fn Game.question_at(self, position: Position) -> Question {
@@ -156,6 +199,13 @@ pub fn Game.answers(self) -> List<Answer> {
     question: questions[position],
     guess: @guesses[position],
   })
+}
+
+// What the ranking, the redrawings and the advice go by: every answer that isn't struck out.
+pub fn Game.counted_answers(self) -> List<Answer> {
+  claim result == @answers().filter(answer => not @struck.has(answer.position))
+
+  @answers().filter(answer => not @struck.has(answer.position))
 }
 
 // The quiz draws `ledger_for(position, question_at(position))`, and the results draw each answer's

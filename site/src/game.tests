@@ -41,6 +41,46 @@ test "part of a set isn't scored" {
   expect after_guessing(75).answers().map(it => it.guess) == List.filled_by(60, at => at)
 }
 
+test "a struck guess is kept but not counted, until it's counted again" {
+  var game = after_guessing(30)
+  game.strike(7)
+  expect game.answers() == after_guessing(30).answers()
+  expect game.counted_answers().map(it => it.guess)
+    == List.filled_by(29, at => if at < 7 { at } else { at + 1 })
+  game.count_again(7)
+  expect game == after_guessing(30) and game.counted_answers() == game.answers()
+}
+
+test "two guesses in a whole game can be struck at a time, and a strike that's sent twice counts once" {
+  var game = after_guessing(90)
+  for position in [0, 0, 89, 89] { game.strike(position) }
+  expect game.strike(45) fails TooManyStrikes {}
+  expect game.struck == [0, 89]
+  for _ in 0..2 { game.count_again(0) }
+  game.strike(45)
+  expect game.struck == [89, 45]
+}
+
+test "a guess in an unfinished set can't be struck" {
+  var game = after_guessing(35)
+  for position in [30, 34, 35, 29] { game.strike(position) }
+  expect game.struck == [29]
+}
+
+test "saved strikes are read, unless they couldn't have been made" {
+  saved = json.encode(after_guessing(35))
+  expect json.try_decode<Game>(saved.replace("[]", "[29,0]"))?.struck == [29, 0]
+  for struck in ["[1,2,3]", "[1,1]", "[30]", "[-1]", "[90]"] {
+    expect json.try_decode<Game>(saved.replace("[]", struck)) is none
+  }
+}
+
+test "a game that was saved before there were strikes has none" {
+  guesses = json.encode(after_guessing(30).guesses)
+  saved = "\{\"seed\":5,\"guesses\":{guesses},\"is_playing\":false,\"steps_back\":0}"
+  expect json.try_decode<Game>(saved) == after_guessing(30)
+}
+
 test "a saved game that couldn't have been played isn't read" {
   expect json.try_decode<Game>(json.encode(after_guessing(3))) == after_guessing(3)
   expect json.try_decode<Game>(`{"seed":1,"guesses":[101],"is_playing":true}`) is none
