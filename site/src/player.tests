@@ -47,6 +47,8 @@ pub fn finish_known_game() -> BrowserTab {
   tab
 }
 
+const first_ratios = [13, 30, 45, 55, 77, 91]
+
 // Finishes the game of seed 11. Each form, in the usual order, has a list of how many points too
 // high its guesses are, from the smallest ratio to the largest.
 pub fn finish_too_high(points: [[Int; 6]; 5]) -> BrowserTab {
@@ -54,11 +56,42 @@ pub fn finish_too_high(points: [[Int; 6]; 5]) -> BrowserTab {
   tab.store(:local, "game", `{"seed":11,"guesses":[],"is_playing":true}`)
   play_set(tab, (name, ratio) => {
     form = Form.from_name(name) else panic("there's no such form")
-    at = [13, 30, 45, 55, 77, 91].find(ratio) else panic("seed 11 has no such ratio")
+    at = first_ratios.find(ratio) else panic("seed 11 has no such ratio")
     ratio + points[Int(form)][at]
   })
 
   tab
+}
+
+// Each form's misses are all one size. They're too high at 13, 45 and 77, and too low at the others.
+const steady = [
+  [2, -2, 2, -2, 2, -2],
+  [4, -4, 4, -4, 4, -4],
+  [6, -6, 6, -6, 6, -6],
+  [9, -9, 9, -9, 9, -9],
+  [12, -12, 12, -12, 12, -12],
+]
+
+// Finishes the steady game with some other guesses, each given with its form and ratio.
+pub fn finish_steady_but(slips: [(Form, Int, Int)]) -> BrowserTab {
+  var points = steady
+  for (form, ratio, percent) in slips {
+    at = first_ratios.find(ratio) else panic("seed 11 has no such ratio")
+    points[Int(form)][at] = percent - ratio
+  }
+
+  finish_too_high(points)
+}
+
+// `label` is that of a guess in the table, as it is when it isn't struck.
+pub fn strike(tab: BrowserTab, label: Str) {
+  tab.click(label)
+  tab.click("Strike out as a slip")
+}
+
+pub fn count_again(tab: BrowserTab, label: Str) {
+  tab.click("{label}, struck out")
+  tab.click("Count it again")
 }
 
 pub fn enter_numbers(tab: BrowserTab, text: Str) {

@@ -2,7 +2,9 @@
 import storage
 import widgets/dialog
 import widgets/toasts
-import ./game { AlreadyGone, Game, Position, parse_guess }
+import ./game { AlreadyGone, Game, Position, TooManyStrikes, parse_guess }
+
+pub const no_strike_left = "You can strike out at most two guesses."
 
 live saved = storage.slot("game", Game(0), on.outside_change: @draft = none)
 
@@ -57,4 +59,17 @@ pub fn answer(position: Position) {
 pub fn go_back() {
   @saved.change(game => game.go_back())
   @draft = none
+}
+
+// This tab may not have heard yet that another has replaced the game, or used up its strikes.
+pub fn strike(position: Position) {
+  seed = @current.seed
+  @saved.change(game => if game.seed == seed { game.strike(position) }) catch TooManyStrikes(_) {
+    toasts.show(no_strike_left)
+  }
+}
+
+pub fn count_again(position: Position) {
+  seed = @current.seed
+  @saved.change(game => if game.seed == seed { game.count_again(position) })
 }

@@ -120,9 +120,15 @@ pub fn comparison(standings: [Standing], standing: Standing) -> Text? {
   "Clearly ahead of {in_prose(beaten)}"
 }
 
+pub fn slips_note(strike_count: Int) -> Text? {
+  if strike_count == 0 { return none }
+  "{strike_count.with_noun("guess struck out as a slip", "guesses struck out as slips")}."
+}
+
 // The ranking as plain text, to send to a friend.
-pub fn postcard(standings: [Standing], chart_count: Int) -> Text {
-  lines = standings.map(standing => postcard_line(standings, standing))
+pub fn postcard(standings: [Standing], chart_count: Int, strike_count: Int) -> Text {
+  var lines = standings.map(standing => postcard_line(standings, standing))
+  if slips_note(strike_count) is some(note) { lines.push(note) }
   "Which chart fools me? My average miss in points, over {chart_count} charts:\n{lines.join("\n")}"
 }
 

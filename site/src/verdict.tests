@@ -84,7 +84,7 @@ test "the words set two forms apart if one is clearly ahead, and never otherwise
       or (places[Int(a)] == places[Int(b)] and upper.0 + 2 * upper.1 < lower.0 - 2 * lower.1)
   }))
 
-  copied = postcard(standings, 30)
+  copied = postcard(standings, 30, 0)
   for at, standing in standings {
     form = standing.score.form
     words = comparison(standings, standing) else ""

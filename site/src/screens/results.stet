@@ -11,18 +11,22 @@ import ./review { Review }
 
 pub view Results() {
   live answers = session.current.answers()
-  live standings = ranking.of_answers(@answers)
+  live counted = session.current.counted_answers()
+  live standings = ranking.of_answers(@counted)
+  live strike_count = session.current.struck.size
 
   <main class="results">
     <header>
       <p class="eyebrow">"Which chart fools you? After {@answers.size} charts:"</p>
       <h1 tabindex="-1" autofocus>{verdict.headline(@standings)}</h1>
       <p class="lead">{verdict.summary(@standings)}</p>
-      <Actions postcard={verdict.postcard(@standings, @answers.size)}/>
+      if verdict.slips_note(@strike_count) is some(note) { <p class="slips">{note}</p> }
+      <Actions postcard={verdict.postcard(@standings, @counted.size, @strike_count)}/>
     </header>
     <League standings={@standings}/>
-    <Eyes answers={@answers} forms={@standings.map(it => it.score.form)}/>
-    <Review answers={@answers}/>
+    <Eyes answers={@counted} forms={@standings.map(it => it.score.form)}/>
+    // A chart that's open closes if another tab replaces its game.
+    <Review key={session.current.seed} answers={@answers}/>
     <footer>
       "After William Cleveland and Robert McGill’s 1984 experiments in graphical perception. Your guesses stay in this browser."
     </footer>

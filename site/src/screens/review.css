@@ -12,13 +12,14 @@
   text-align: center;
 }
 .guess.low { --tint: #7db4f0 }
+.guess.struck { background: white; text-decoration: line-through 2px var(--primary) }
 .guess:hover { box-shadow: inset 0 0 0 2px var(--foreground) }
 .guess small { color: #3d382f; font-weight: 400 }
 
 .second-look { width: min(36rem, 94vw); background: white }
 .second-look :global(.chart) { max-height: 55dvh }
 .second-look h3 { margin: 0 0 0.5rem; font-size: 1.25rem; font-style: italic; font-weight: 400; text-align: center }
-.second-look p { margin-block: 0.75rem }
+.second-look > p { margin-block: 0.75rem }
 
 @media (width < 44rem) {
   .guesses :global(:is(th, td)) { padding: 1px }

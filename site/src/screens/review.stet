@@ -6,7 +6,7 @@ import ../charts/chart { Chart }
 import ../charts/picture { Picture }
 import ../deck { Question, Ratio }
 import ../forms { Form }
-import ../game { Answer }
+import ../game { Answer, Position }
 import ../session
 
 // A miss of this many points gets the deepest tint.
@@ -57,13 +57,17 @@ fn answer_in(answers: [Answer], row: Row, field: Str) -> Answer? {
 }
 
 view GuessButton(answer: Answer, on.open) {
+  live is_struck = session.current.struck.has(answer.position)
+
   miss = answer.miss()
+  label = "{answer.question.form.title} at {answer.question.ratio}%: you guessed {answer.guess}%"
 
   <button
     class="plain guess"
     class.low={miss < 0}
+    class.struck={@is_struck}
     style.--depth="{100 * min(miss.abs(), glaring_miss) / glaring_miss}%"
-    aria-label="{answer.question.form.title} at {answer.question.ratio}%: you guessed {answer.guess}%"
+    aria-label={if @is_struck { "{label}, struck out" } else { label }}
     on.click={on.open()}
   >
     "{answer.guess} "
@@ -88,6 +92,33 @@ view SecondLook(answer: Answer, on.close) {
       "Odile’s books have {@ledger.amounts[smaller]} for {@ledger.name(smaller)} and {@ledger.amounts[larger]} for {@ledger.name(larger)}, which makes {ratio}%. "
       <b>"You guessed {answer.guess}%."</b>
     </p>
-    <button autofocus on.click={on.close()}>"Close"</button>
+    <div class="row">
+      <button autofocus on.click={on.close()}>"Close"</button>
+      <StrikeOffer position={answer.position} on.done={on.close()}/>
+    </div>
   </dialog.Dialog>
+}
+
+view StrikeOffer(position: Position, on.done) {
+  if session.current.struck.has(position) {
+    <button
+      on.click={
+        session.count_again(position)
+        on.done()
+      }
+    >
+      "Count it again"
+    </button>
+  } else if session.current.has_strike_left() {
+    <button
+      on.click={
+        session.strike(position)
+        on.done()
+      }
+    >
+      "Strike out as a slip"
+    </button>
+  } else {
+    <p class="muted">{session.no_strike_left}</p>
+  }
 }

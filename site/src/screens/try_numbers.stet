@@ -63,7 +63,7 @@ view NumbersBox(reading: Reading) {
 view Charts(numbers: Numbers) {
   <div class="charts">
     if session.current.finished_sets() > 0 {
-      <Ranked numbers={numbers} answers={session.current.answers()}/>
+      <Ranked numbers={numbers} answers={session.current.counted_answers()}/>
     } else {
       <Invitation/>
       for form in Form.all {

@@ -1,0 +1,165 @@
+// Striking out a slip, which reaches every part of the results.
+import test_tabs { BrowserTab, css, open_tab, role }
+import ../forms { Form }
+import ../player { count_again, enter_numbers, finish_steady_but, guess, play_set, strike, text_of }
+import ../ruler
+
+with test_tabs
+
+const the_slip = "Aligned bars at 77%: you guessed 7%"
+const the_three = "Pie slices at 30%: you guessed 3%"
+const shades_at_45 = "Shades at 45%: you guessed 57%"
+const one_struck = "1 guess struck out as a slip."
+const at_most_two = "You can strike out at most two guesses."
+
+fn finish_with_the_slip() -> BrowserTab { finish_steady_but([(:aligned, 77, 7)]) }
+
+fn copy_of(tab: BrowserTab) -> Text {
+  tab.click("Copy my ranking")
+  tab.copied() else panic("nothing was copied")
+}
+
+fn expect_steady_ranking(tab: BrowserTab) {
+  expect text_of(tab, "h1") == "Shades fool you most."
+  expect text_of(tab, "li h3") == "Aligned bars | Stacked bars | Pie slices | Balloons | Shades"
+  expect text_of(tab, ".place") == "1 | 2 | 3 | 4 | 5"
+  expect text_of(tab, ".error") == "2.0 ± 0.0 | 4.0 ± 0.0 | 6.0 ± 0.0 | 9.0 ± 0.0 | 12.0 ± 0.0"
+}
+
+test "a struck slip stays in the table, and counts for nothing in the ranking or its copy" {
+  tab = finish_with_the_slip()
+  expect text_of(tab, "h1") == "You read stacked bars better than shades."
+  expect tab.texts(css(".place")) == List.filled(5, "=1")
+  expect text_of(tab, "li:last-child :is(h3, .error)") == "Aligned bars | 13.3 ± 11.4"
+  expect tab.count(css(".slips, .struck")) == 0
+  guesses = tab.texts(css(".guess"))
+
+  strike(tab, the_slip)
+  expect tab.count(role(:dialog)) == 0 and tab.is_focused("{the_slip}, struck out")
+  expect_steady_ranking(tab)
+  expect tab.texts(css(".guess")) == guesses and text_of(tab, ".struck") == "7 −70"
+  expect text_of(tab, "header .slips") == one_struck
+  expect text_of(tab, ".eyebrow") == "Which chart fools you? After 30 charts:"
+  expect copy_of(tab) == """
+    Which chart fools me? My average miss in points, over 29 charts:
+    1. Aligned bars: 2.0 ± 0.0 (clearly ahead of all the rest)
+    2. Stacked bars: 4.0 ± 0.0 (clearly ahead of pie slices, balloons and shades)
+    3. Pie slices: 6.0 ± 0.0 (clearly ahead of balloons and shades)
+    4. Balloons: 9.0 ± 0.0 (clearly ahead of shades)
+    5. Shades: 12.0 ± 0.0
+    1 guess struck out as a slip.
+    """
+}
+
+test "a strike lasts through a reload, and counting it again gives back the results as they were" {
+  tab = finish_with_the_slip()
+  (results, copied) = (text_of(tab, "main"), copy_of(tab))
+  strike(tab, the_slip)
+  struck_results = text_of(tab, "main")
+  tab.reload()
+  expect text_of(tab, "main") == struck_results and struck_results.contains("slip")
+
+  count_again(tab, the_slip)
+  expect tab.count(role(:dialog)) == 0 and tab.count(css(".struck")) == 0
+  expect text_of(tab, "main") == results and copy_of(tab) == copied
+  expect not results.contains("slip") and not copied.contains("slip")
+}
+
+fn own_numbers_screen(tab: BrowserTab) -> Text {
+  enter_numbers(tab, "A: 100\nB: 97")
+  text_of(tab, "main")
+}
+
+test "a struck guess counts for nothing in her own numbers, whatever it was" {
+  tab = finish_with_the_slip()
+  enter_numbers(tab, "A: 100\nB: 97")
+  expect text_of(tab, ".advice")
+    == "Use stacked bars rather than pie slices, balloons or shades. Print the figures too."
+  expect tab.count(css(".card-aligned .gap")) == 1
+  tab.click("Back")
+
+  strike(tab, the_slip)
+  shown = own_numbers_screen(tab)
+  expect text_of(tab, ".advice")
+    == "Use aligned bars rather than stacked bars, pie slices, balloons or shades."
+  expect tab.count(css(".card-aligned .gap")) == 0
+
+  percent = each(0, 100)
+  other = finish_steady_but([(:aligned, 77, percent)])
+  strike(other, "Aligned bars at 77%: you guessed {percent}%")
+  expect own_numbers_screen(other) == shown
+}
+
+test "with two struck, another guess has no offer until one is counted again" {
+  tab = finish_steady_but([(:aligned, 77, 7), (:slices, 30, 3)])
+  strike(tab, the_slip)
+  strike(tab, the_three)
+  expect_steady_ranking(tab)
+  expect text_of(tab, ".slips") == "2 guesses struck out as slips."
+  expect copy_of(tab).ends_with("12.0 ± 0.0\n2 guesses struck out as slips.")
+  tab.click(shades_at_45)
+  expect tab.is_visible(at_most_two) and text_of(tab, "dialog > .row button") == "Close"
+  tab.click("Close")
+
+  count_again(tab, the_three)
+  expect text_of(tab, ".struck") == "7 −70"
+  tab.click(shades_at_45)
+  expect not tab.is_visible(at_most_two) and tab.is_focused("Close")
+  expect text_of(tab, "dialog > .row button") == "Close | Strike out as a slip"
+}
+
+test "a struck guess doesn't bend the curve, and is neither a dot nor the chart that's redrawn" {
+  tab = finish_steady_but(
+    [(13, 36), (30, 5), (45, 67), (55, 74), (77, 88), (91, 95)].map(
+      ((ratio, percent)) => (Form.balloons, ratio, percent)
+    )
+  )
+
+  expect text_of(tab, "li:last-child :is(h3, .error)") == "Balloons | 17.3 ± 3.4"
+  expect text_of(tab, ".power b") == "0.76" and ruler.marked_ratio(tab, ".drawn .chart") == 30
+  expect text_of(tab, ".explanation h3") == "With balloons, no steady bend explains your misses."
+
+  strike(tab, "Balloons at 30%: you guessed 5%")
+  expect text_of(tab, "li:last-child :is(h3, .error)") == "Balloons | 15.8 ± 3.7"
+  expect text_of(tab, ".power b") == "0.50" and ruler.marked_ratio(tab, ".drawn .chart") == 13
+  expect text_of(tab, ".explanation h3")
+    == "With balloons, small values look bigger to you than they are."
+  expect text_of(tab, ".example")
+    == "In this chart the truth was 13%, and you guessed 36%. The curve fitted to all 5 of your guesses puts it at 36%."
+  expect tab.count(css(".curve circle")) == 5
+
+  enter_numbers(tab, "A: 100\nB: 25")
+  expect text_of(tab, ".card-balloons .seen .percentage") == "100% | 50%"
+}
+
+test "a strike lasts through a later set, and Start over clears it" {
+  tab = finish_with_the_slip()
+  strike(tab, the_slip)
+  tab.click("Sharpen it with 30 more charts")
+  play_set(tab, (name, ratio) => {
+    form = Form.from_name(name) else panic("there's no such form")
+    miss = [2, 4, 6, 9, 12][Int(form)]
+    if ratio < 50 { ratio + miss } else { ratio - miss }
+  })
+
+  expect_steady_ranking(tab)
+  expect text_of(tab, ".struck") == "7 −70" and text_of(tab, ".slips") == one_struck
+
+  tab.click("Start over")
+  tab.click("Erase my guesses")
+  tab.click("Test my eyes")
+  for _ in 0..30 { guess(tab, 50) }
+  expect tab.count(css(".guess")) == 30 and tab.count(css(".slips, .struck")) == 0
+}
+
+test "another tab follows a strike, even in a chart that it has open" {
+  first = finish_with_the_slip()
+  second = open_tab("/")
+  strike(first, the_slip)
+  expect_steady_ranking(second)
+  expect second.screen() == first.screen()
+
+  first.click("{the_slip}, struck out")
+  count_again(second, the_slip)
+  expect text_of(first, "dialog > .row button") == "Close | Strike out as a slip"
+}
