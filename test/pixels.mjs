@@ -201,6 +201,25 @@ async function pasteTooMuch(tab) {
   await run(`document.querySelector("header button").click()`);
 }
 
+// The longest game's last guess has to be crossed through, and no other, however the browser is set.
+async function strikeLastGuess(tab) {
+  const { send, run, until } = tab;
+  await openGame(tab, { seed: 7, guesses: Array(90).fill(50), is_playing: false });
+  await run(`document.querySelector(".guess[aria-label^='Shades at 36%']").click()`);
+  await until(`document.querySelector("dialog[open]") !== null`);
+  const began = Date.now();
+  await run(`document.querySelector("dialog[open] > .row button:last-child").click()`);
+  await until(`document.querySelector(".slips") !== null`);
+  console.log(`${Date.now() - began} ms: struck out`);
+  assert.deepEqual(await run(`JSON.parse(localStorage.game).struck`), [89]);
+  for (const setting of Object.keys(settings)) {
+    await setBrowser(send, setting);
+    const crossed = await run(`[...document.querySelectorAll(".guess")]
+      .filter((it) => getComputedStyle(it).textDecorationLine === "line-through").map((it) => it.ariaLabel)`);
+    assert.deepEqual(crossed, ["Shades at 36%: you guessed 50%, struck out"], `${setting}: it's crossed through`);
+  }
+}
+
 async function play(tab) {
   const { send, run, until } = tab;
   await send("Emulation.setDeviceMetricsOverride", { width: 1100, height: 800, deviceScaleFactor: pixelRatio, mobile: false });
@@ -290,6 +309,7 @@ try {
   const checked = openTab(chromium).then(async (tab) => {
     await compareSettings(tab);
     await pasteTooMuch(tab);
+    await strikeLastGuess(tab);
     await play(tab);
   });
   await Promise.race([checked, exited.then(() => assert.fail("Chromium stopped early"))]);

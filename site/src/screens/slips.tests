@@ -1,6 +1,8 @@
 // Striking out a slip, which reaches every part of the results.
+import json
 import test_tabs { BrowserTab, css, open_tab, role }
 import ../forms { Form }
+import ../game { Game }
 import ../player { count_again, enter_numbers, finish_steady_but, guess, play_set, strike, text_of }
 import ../ruler
 
@@ -162,4 +164,93 @@ test "another tab follows a strike, even in a chart that it has open" {
   first.click("{the_slip}, struck out")
   count_again(second, the_slip)
   expect text_of(first, "dialog > .row button") == "Close | Strike out as a slip"
+}
+
+// A game whose guesses are all 50, as another tab would save it.
+fn saved_game(seed: u32, sets: Int, struck: [Int]) -> Text {
+  var game = Game(seed)
+  for position in 0..30 * sets {
+    game.play()
+    game.answer(position, 50)
+  }
+
+  for position in struck { game.strike(position) }
+  json.encode(game)
+}
+
+// The first chart of seed 7.
+const first_guess = "Aligned bars at 19%: you guessed 50%"
+
+fn open_game(saved: Str) -> BrowserTab {
+  tab = open_tab("/")
+  tab.store(:local, "game", saved)
+  tab
+}
+
+test "a tab that has fallen behind keeps another's strike and guesses, and never makes a third strike" {
+  (meanwhile, expected) = each(([5], [5, 0]), ([0], [0]), ([5, 35], [5, 35]))
+  tab = open_game(saved_game(7, 1, []))
+  tab.click(first_guess)
+  tab.store(:local, "game", saved_game(7, 2, meanwhile), is_heard: false)
+  tab.click("Strike out as a slip")
+  expect tab.stored(:local, "game") == saved_game(7, 2, expected)
+  expect tab.count(css(".struck")) == expected.size and tab.count(css(".guess")) == 60
+  expect tab.is_visible(at_most_two) == not expected.has(0)
+}
+
+test "a tab that has fallen behind changes no strike in a game that has replaced its own" {
+  is_struck = each(false, true)
+  other_game = each(saved_game(8, 1, if is_struck { [0] } else { [] }), saved_game(0, 0, []))
+  tab = open_game(saved_game(7, 1, if is_struck { [0] } else { [] }))
+  tab.click(if is_struck { "{first_guess}, struck out" } else { first_guess })
+  tab.store(:local, "game", other_game, is_heard: false)
+  tab.click(if is_struck { "Count it again" } else { "Strike out as a slip" })
+  expect tab.stored(:local, "game") == other_game
+  expect tab.screen() == open_tab("/").screen()
+}
+
+test "an open chart closes when its game is replaced, so its offer can't land on the new one" {
+  tab = open_game(saved_game(7, 1, []))
+  tab.click(first_guess)
+  expect tab.count(role(:dialog)) == 1
+  tab.store(:local, "game", saved_game(8, 1, []))
+  expect tab.count(role(:dialog)) == 0
+}
+
+test "a strike that can't be saved still changes the results, and the page says so" {
+  tab = finish_with_the_slip()
+  tab.set_storage_full(true)
+  strike(tab, the_slip)
+  expect_steady_ranking(tab)
+  expect tab.is_visible("Your changes couldn't be saved on this device.")
+}
+
+// The words of the results, but for the table, with each form's redrawing and curve.
+fn findings(tab: BrowserTab) -> List<Text> {
+  var found: List<Text> = [text_of(tab, "header, section:first-of-type"), copy_of(tab)]
+  for form in Form.all {
+    tab.click(role(:tab, form.title))
+    found.push(text_of(tab, ".perceived"))
+    found.push(tab.attribute(css(".fitted"), "points") else panic("there's no curve"))
+  }
+
+  found + [own_numbers_screen(tab)]
+}
+
+test "two struck in one form leave it four guesses, and what they were changes no finding" {
+  set_time_limit(120s)
+  form = Form.all[each(0..5)]
+  var found = List<List<Text>>()
+  for (low, high) in [(0, 100), (100, 0), (13, 91)] {
+    tab = finish_steady_but([(form, 13, low), (form, 91, high)])
+    strike(tab, "{form.title} at 13%: you guessed {low}%")
+    strike(tab, "{form.title} at 91%: you guessed {high}%")
+    expect_steady_ranking(tab)
+    tab.click(role(:tab, form.title))
+    expect tab.count(css(".curve circle")) == 4
+    found.push(findings(tab))
+    tab.close()
+  }
+
+  expect found[1] == found[0] and found[2] == found[0]
 }
