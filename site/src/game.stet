@@ -203,9 +203,74 @@ pub fn Game.answers(self) -> List<Answer> {
 
 // What the ranking, the redrawings and the advice go by: every answer that isn't struck out.
 pub fn Game.counted_answers(self) -> List<Answer> {
-  claim result == @answers().filter(answer => not @struck.has(answer.position))
+  claim every answer in result { @answers().has(answer) and not @struck.has(answer.position) }
+  claim every at, answer in @answers() { @struck.has(at) or result.has(answer) }
 
-  @answers().filter(answer => not @struck.has(answer.position))
+  // Each strike takes out one guess, so no form is left with too few to have a scatter.
+  claim result.size == @finished_sets() * set_size - @struck.size
+  claim every form: Form {
+    0 <= @finished_sets() * ratios_per_set - result.count(it => it.question.form == form) <= 2
+  }
+
+  answers = @answers()
+  proof each_strike_takes_out_one(answers, @struck)
+  answers.filter(answer => not @struck.has(answer.position))
+}
+
+proof fn each_strike_takes_out_one(answers: [Answer], struck: [Position]) {
+  require every at, answer in answers { answer.position == at }
+  require struck.size <= max_strikes and struck.all_distinct(position => position)
+
+  spec kept = answers.filter(answer => not struck.has(answer.position))
+  spec taken_out = struck.count(position => position < answers.size)
+  claim kept.size == answers.size - taken_out
+  claim every form: Form {
+    0
+      <= answers.count(it => it.question.form == form) - kept.count(it => it.question.form == form)
+      <= taken_out
+  }
+
+  if answers.size > 0 {
+    each_strike_takes_out_one(answers[..answers.size - 1], struck)
+  }
+}
+
+// Two games that differ only in what their struck guesses were give the results the same answers,
+// and the same charts to redraw.
+pub proof fn struck_guesses_count_for_nothing(a: Game, b: Game) {
+  require a.seed == b.seed and a.struck == b.struck and a.guesses.size == b.guesses.size
+  require every at, guess in a.guesses { a.struck.has(at) or b.guesses[at] == guess }
+  claim a.counted_answers() == b.counted_answers()
+  claim every answer in a.counted_answers() {
+    a.ledger_for(answer.position, answer.question) == b.ledger_for(answer.position, answer.question)
+  }
+
+  proof only_struck_answers_differ(a.answers(), b.answers(), a.struck)
+}
+
+proof fn only_struck_answers_differ(a: [Answer], b: [Answer], struck: [Position]) {
+  require a.size == b.size
+  require every at, answer in a {
+    b[at].position == answer.position and (struck.has(answer.position) or b[at] == answer)
+  }
+
+  claim a.filter(it => not struck.has(it.position)) == b.filter(it => not struck.has(it.position))
+
+  if a.size > 0 {
+    only_struck_answers_differ(a[..a.size - 1], b[..b.size - 1], struck)
+  }
+}
+
+spec fn struck_and_counted_again(game: Game, position: Position) -> Game fails TooManyStrikes {
+  var after = copy game
+  after.strike(position)
+  after.count_again(position)
+  after
+}
+
+pub proof fn counting_again_undoes_a_strike(game: Game, position: Position) {
+  require game.has_strike_left() and not game.struck.has(position)
+  claim identical(struck_and_counted_again(game, position), game)
 }
 
 // The quiz draws `ledger_for(position, question_at(position))`, and the results draw each answer's

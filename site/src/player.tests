@@ -63,7 +63,8 @@ pub fn finish_too_high(points: [[Int; 6]; 5]) -> BrowserTab {
   tab
 }
 
-// Each form's misses are all one size. They're too high at 13, 45 and 77, and too low at the others.
+// Each form's misses are all one size. They're too high at 13, 45 and 77, and too low at the
+// others.
 const steady = [
   [2, -2, 2, -2, 2, -2],
   [4, -4, 4, -4, 4, -4],

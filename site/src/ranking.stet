@@ -102,12 +102,12 @@ pub fn of_answers(answers: [Answer]) -> List<Standing> {
   standings
 }
 
-// The results screen ranks `game.answers()`. An error of zero there, which it calls exact, is never
-// a small one that was rounded away.
+// The results screen ranks `game.counted_answers()`. An error of zero there, which it calls exact,
+// is never a small one that was rounded away.
 pub proof fn only_exact_guesses_score_zero(game: Game) {
   require game.finished_sets() > 0
 
-  spec answers = game.answers()
+  spec answers = game.counted_answers()
   claim every standing in of_answers(answers) {
     (standing.score.error == 0) == (misses_in(standing.score.form, answers).sum() == 0)
   }
