@@ -36,3 +36,43 @@ These follow the written rules, but could hurt a player.
 3. **A name has no limit on its accents.** One letter with 16,000 combining accents counts as one
    character, and took 3 seconds to chart. With 100,000, the page froze for over 4 minutes. Only a
    prank paste would have that. Should such a name be refused?
+
+## 2027-01-09, at 05cba74 (a second look at the same code)
+
+**No bug found.** This looked where the review above didn't, on the built site, in Chromium only.
+
+- **A page that's been used, against a fresh one:** about 540 random steps by mouse and keyboard, with
+  answers, Back, Pause, strikes, sorting and own numbers. After each, the save agreed with a model,
+  and every word and drawing agreed with a fresh load of that save.
+- **Typing:** 30 guesses with no pause, with the processor slowed tenfold. In her own numbers, editing
+  in the middle of a line, Undo, Japanese input, other line endings and names such as `__proto__`.
+- **The browser:** storage blocked, storage cleared by another tab, a crashed tab, quitting, the real
+  clipboard, four languages, and seven screen sizes down to 320 by 200. Also a dialog that's left open
+  while another tab starts a set.
+- **Older saves:** 40 games showed the same words and charts here as in the build from before strikes.
+- **Redrawings:** tiny and zero values under strong bends, and where one slip leaves the curve. In 300
+  noisy games, the forms that were called steady agreed with a separate model.
+
+### For the owner to decide
+
+4. **Luck is called a steady bend in about half of games of 30 charts.** A made-up player with no bend
+   at all, only normal noise of 6 points, had one in some form in 148 of 300 games on the page. A model
+   gives the same with noise of 3 or 12, and about 10% after 60 charts and 2% after 90. For example,
+   with seed 11, guess 12, 39, 51, 54, 81 and 90 for aligned bars at 13, 30, 45, 55, 77 and 91. Three
+   of those are too low, yet it says "With aligned bars, small values look bigger to you than they
+   are.", with no word of a loose fit. "Try my own numbers" says "You have a steady bend", and redraws
+   them. README.md gives the ranking's 15% of luck, but not this. Should six guesses need a closer
+   fit, or a warning?
+5. **A browser that's killed can lose most of a set, with no message.** Make 25 guesses, a second
+   apart, then kill Chromium and open it again. It was back at chart 5. At three seconds apart it was
+   at chart 20, and three other tries each lost one guess. Quitting, or a crash of just the tab, lost
+   none. The browser is slow to write to disk (`stet doc PAGES.saving`), but README.md says only that
+   the game is saved after each guess. Should a game outlast that, or is it a known limit?
+6. **A European thousands point is read as a decimal point.** "Rent: €1.200" and "Food: €432" chart
+   Rent at "<1%" and Food at 100%, with no warning, and the key doesn't show the amounts as read.
+   That's the written rule, but the page takes € signs, and refuses "0,125" for a like reason. Should
+   it show what it read?
+
+Question 2 doesn't need full storage. Leave a tab open on the build from before strikes, open this
+build in another, and strike a guess there. The old tab then plays on, saves nothing, and says only
+"Your changes couldn't be saved on this device."
