@@ -3,7 +3,9 @@ import json
 import test_tabs { BrowserTab, css, open_tab, role }
 import ../forms { Form }
 import ../game { Game }
-import ../player { count_again, enter_numbers, finish_steady_but, guess, play_set, strike, text_of }
+import ../player {
+  count_again, enter_numbers, finish_steady_but, finish_too_high, guess, play_set, strike, text_of,
+}
 import ../ruler
 
 with test_tabs
@@ -65,6 +67,66 @@ test "a strike lasts through a reload, and counting it again gives back the resu
   expect tab.count(role(:dialog)) == 0 and tab.count(css(".struck")) == 0
   expect text_of(tab, "main") == results and copy_of(tab) == copied
   expect not results.contains("slip") and not copied.contains("slip")
+}
+
+// Every form is guessed as 15, 32, 65, 75, 79 and 93.
+fn finish_alike() -> BrowserTab { finish_too_high([[2, 2, 20, 20, 2, 2]; 5]) }
+
+fn expect_all_five_have(tab: BrowserTab, figures: Str) {
+  expect tab.texts(css(".error")) == List.filled(5, Text(figures))
+  expect tab.texts(css(".place")) == List.filled(5, "=1")
+  expect text_of(tab, "h1") == "It’s too close to call."
+}
+
+test "strikes leave their ratios out of all five forms, so forms that were read alike stay level" {
+  tab = finish_alike()
+  expect_all_five_have(tab, "8.0 ± 3.8")
+  strike(tab, "Shades at 55%: you guessed 75%")
+  strike(tab, "Shades at 45%: you guessed 65%")
+  expect_all_five_have(tab, "2.0 ± 0.0")
+  expect tab.is_visible("2 guesses struck out as slips.")
+  expect tab.is_visible("The charts at 45% and 55% are left out of all five forms.")
+  expect text_of(tab, ".struck") == "65 +20 | 75 +20"
+  for form in Form.all {
+    tab.click(role(:tab, form.title))
+    expect tab.count(css(".curve circle")) == 4
+  }
+
+  copied = copy_of(tab)
+  expect copied.contains("over 20 charts:")
+  expect copied.ends_with("2.0 ± 0.0\n2 guesses struck out as slips.")
+  enter_numbers(tab, "A: 100\nB: 97")
+  expect text_of(tab, ".advice") == "Your ranking favors no form."
+}
+
+test "two strikes at one ratio are two strikes, and it's left out until both are counted again" {
+  (shades, bars) = ("Shades at 45%: you guessed 65%", "Aligned bars at 45%: you guessed 65%")
+  left_out = "The charts at 45% are left out of all five forms."
+  tab = finish_alike()
+  strike(tab, shades)
+  strike(tab, bars)
+  expect_all_five_have(tab, "5.6 ± 3.6")
+  expect tab.is_visible("2 guesses struck out as slips.") and tab.is_visible(left_out)
+  expect copy_of(tab).contains("over 25 charts:")
+  tab.click("Balloons at 45%: you guessed 65%")
+  expect tab.is_visible(at_most_two) and text_of(tab, "dialog > .row button") == "Close"
+  tab.click("Close")
+
+  count_again(tab, shades)
+  expect_all_five_have(tab, "5.6 ± 3.6")
+  expect tab.is_visible(one_struck) and tab.is_visible(left_out)
+
+  count_again(tab, bars)
+  expect_all_five_have(tab, "8.0 ± 3.8")
+  expect not tab.screen().contains("slip") and not tab.screen().contains("left out")
+}
+
+test "a strike in one form takes a good guess from another, whose own slip then weighs more" {
+  tab = finish_steady_but([(:aligned, 77, 7), (:slices, 30, 3)])
+  strike(tab, the_slip)
+  expect text_of(tab, "li h3") == "Aligned bars | Stacked bars | Balloons | Pie slices | Shades"
+  expect text_of(tab, ".error") == "2.0 ± 0.0 | 4.0 ± 0.0 | 9.0 ± 0.0 | 10.2 ± 4.2 | 12.0 ± 0.0"
+  expect text_of(tab, "h1") == "You read aligned bars best."
 }
 
 fn own_numbers_screen(tab: BrowserTab) -> Text {
