@@ -206,6 +206,9 @@ pub fn Game.counted_answers(self) -> List<Answer> {
   claim every answer in result { @answers().has(answer) and not @struck.has(answer.position) }
   claim every at, answer in @answers() { @struck.has(at) or result.has(answer) }
 
+  // Whatever is struck out, all five forms are scored on the same ratios.
+  claim deck.is_fair(result.map(answer => answer.question))
+
   // Each strike takes out one guess, so no form is left with too few to have a scatter.
   claim result.size == @finished_sets() * set_size - @struck.size
   claim every form: Form {

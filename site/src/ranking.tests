@@ -1,3 +1,5 @@
+import ./game { Guess, Position }
+
 // Each pair is an error and its scatter. They go to the forms in their usual order.
 fn places(pairs: [(Int, Int)]) -> List<(Form, Int)> {
   scores = List.filled_by(pairs.size, at => Score {
@@ -50,5 +52,27 @@ test "the places agree with trying every way to split the forms" (pairs: [(Tenth
     }
 
     expect place == most_above + 1
+  }
+}
+
+type SetCount = Int where 1 <= it <= 3
+
+test "forms that were given the same guesses have the same score, whatever is struck out" (
+  seed: u32,
+  sets: SetCount,
+  guess_by_ratio: [Guess; 100],
+  strikes: [Position; 2],
+) {
+  var game = Game(seed)
+  for position in 0..30 * sets {
+    game.play()
+    game.answer(position, guess_by_ratio[game.question_at(position).ratio])
+  }
+
+  for position in strikes {
+    game.strike(position % (30 * sets))
+    standings = of_answers(game.counted_answers())
+    first = standings[0].score
+    expect standings.all(it => it.place == 1 and it.score == Score { ..first, form: it.score.form })
   }
 }
