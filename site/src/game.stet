@@ -1,8 +1,8 @@
 // A player's progress. It's all that is saved, since the seed gives back every chart.
 import json { Json }
 import random
-import ./deck { Question, max_sets, ratios_per_set, set_size }
-import ./forms { Form }
+import ./deck { Question, Ratio, max_sets, ratios_per_set, set_size }
+import ./forms { Form, form_count }
 import ./ledger { Ledger }
 
 pub type Guess = Int where 0 <= it <= 100
@@ -201,66 +201,133 @@ pub fn Game.answers(self) -> List<Answer> {
   })
 }
 
-// What the ranking, the redrawings and the advice go by: every answer that isn't struck out.
+// The ratios of the struck guesses, once each, with the lowest first.
+pub fn Game.left_out_ratios(self) -> List<Ratio> {
+  claim every position in @struck { result.has(@question_at(position).ratio) }
+  claim every ratio in result {
+    any position in @struck { @question_at(position).ratio == ratio }
+  }
+
+  claim result.size <= @struck.size
+  claim every at in 1..result.size { result[at - 1] < result[at] }
+
+  var ratios = List<Ratio>()
+  for position in @struck {
+    invariant ratios.all_distinct(ratio => ratio)
+
+    ratios.push_unique(@question_at(position).ratio)
+  }
+
+  ratios.sorted()
+}
+
+// What the ranking, the redrawings and the advice go by: every answer whose ratio isn't left out.
 pub fn Game.counted_answers(self) -> List<Answer> {
   claim every answer in result { @answers().has(answer) and not @struck.has(answer.position) }
-  claim every at, answer in @answers() { @struck.has(at) or result.has(answer) }
+  claim every answer in @answers() {
+    result.has(answer) == not @left_out_ratios().has(answer.question.ratio)
+  }
 
   // Whatever is struck out, all five forms are scored on the same ratios.
   claim deck.is_fair(result.map(answer => answer.question))
 
-  // Each strike takes out one guess, so no form is left with too few to have a scatter.
-  claim result.size == @finished_sets() * set_size - @struck.size
+  // A form only loses one guess for each ratio, so it's never left with too few to have a scatter.
+  spec ratios_left_in = @finished_sets() * ratios_per_set - @left_out_ratios().size
+  claim result.size == form_count * ratios_left_in
   claim every form: Form {
-    0 <= @finished_sets() * ratios_per_set - result.count(it => it.question.form == form) <= 2
+    result.count(it => it.question.form == form) == ratios_left_in
   }
 
-  answers = @answers()
-  proof each_strike_takes_out_one(answers, @struck)
-  answers.filter(answer => not @struck.has(answer.position))
+  (answers, left_out) = (@answers(), @left_out_ratios())
+  counted = answers.filter(answer => not left_out.has(answer.question.ratio))
+  proof leaving_out_ratios_is_fair(answers, left_out)
+  proof each_answer_has_one_form(counted)
+  counted
 }
 
-proof fn each_strike_takes_out_one(answers: [Answer], struck: [Position]) {
-  require every at, answer in answers { answer.position == at }
-  require struck.size <= max_strikes and struck.all_distinct(position => position)
+proof fn leaving_out_ratios_is_fair(answers: [Answer], ratios: [Ratio]) {
+  spec questions = answers.map(it => it.question)
 
-  spec kept = answers.filter(answer => not struck.has(answer.position))
-  spec taken_out = struck.count(position => position < answers.size)
-  claim kept.size == answers.size - taken_out
-  claim every form: Form {
-    0
-      <= answers.count(it => it.question.form == form) - kept.count(it => it.question.form == form)
-      <= taken_out
+  require deck.is_fair(questions)
+  require ratios.size <= max_strikes and ratios.all_distinct(ratio => ratio)
+  require every ratio in ratios {
+    any answer in answers { answer.question.ratio == ratio }
   }
+
+  spec kept = answers.filter(answer => not ratios.has(answer.question.ratio))
+  claim deck.is_fair(kept.map(it => it.question))
+  claim every form: Form {
+    kept.count(it => it.question.form == form)
+      == answers.count(it => it.question.form == form) - ratios.size
+  } by {
+    each_ratio_takes_out_one(answers, ratios, form)
+  }
+
+  keeps_other_questions(answers, ratios)
+}
+
+proof fn keeps_other_questions(answers: [Answer], ratios: [Ratio]) {
+  spec questions = answers.map(it => it.question)
+
+  require questions.all_distinct(question => question)
+
+  spec kept = answers.filter(it => not ratios.has(it.question.ratio)).map(it => it.question)
+  claim kept.all_distinct(question => question)
+  claim every question: Question {
+    kept.has(question) == (questions.has(question) and not ratios.has(question.ratio))
+  }
+
+  if answers.size > 0 { keeps_other_questions(answers[..answers.size - 1], ratios) }
+}
+
+proof fn each_ratio_takes_out_one(answers: [Answer], ratios: [Ratio], form: Form) {
+  spec questions = answers.map(it => it.question)
+
+  require questions.all_distinct(question => question)
+  require ratios.size <= max_strikes and ratios.all_distinct(ratio => ratio)
+
+  spec kept = answers.filter(answer => not ratios.has(answer.question.ratio))
+  claim answers.count(it => it.question.form == form) - kept.count(it => it.question.form == form)
+    == ratios.count(ratio => questions.has(Question { form, ratio }))
 
   if answers.size > 0 {
-    each_strike_takes_out_one(answers[..answers.size - 1], struck)
+    each_ratio_takes_out_one(answers[..answers.size - 1], ratios, form)
   }
 }
 
-// Two games that differ only in what their struck guesses were give the results the same answers,
-// and the same charts to redraw.
-pub proof fn struck_guesses_count_for_nothing(a: Game, b: Game) {
+proof fn each_answer_has_one_form(answers: [Answer]) {
+  claim answers.size == Form.all.sum(form => answers.count(it => it.question.form == form))
+
+  if answers.size > 0 { each_answer_has_one_form(answers[..answers.size - 1]) }
+}
+
+// Two games that differ only in their guesses at the ratios that are left out give the results the
+// same answers, and the same charts to redraw.
+pub proof fn left_out_guesses_count_for_nothing(a: Game, b: Game) {
   require a.seed == b.seed and a.struck == b.struck and a.guesses.size == b.guesses.size
-  require every at, guess in a.guesses { a.struck.has(at) or b.guesses[at] == guess }
+  require every at, guess in a.guesses {
+    a.left_out_ratios().has(a.question_at(at).ratio) or b.guesses[at] == guess
+  }
+
   claim a.counted_answers() == b.counted_answers()
   claim every answer in a.counted_answers() {
     a.ledger_for(answer.position, answer.question) == b.ledger_for(answer.position, answer.question)
   }
 
-  proof only_struck_answers_differ(a.answers(), b.answers(), a.struck)
+  proof only_left_out_answers_differ(a.answers(), b.answers(), a.left_out_ratios())
 }
 
-proof fn only_struck_answers_differ(a: [Answer], b: [Answer], struck: [Position]) {
+proof fn only_left_out_answers_differ(a: [Answer], b: [Answer], ratios: [Ratio]) {
   require a.size == b.size
   require every at, answer in a {
-    b[at].position == answer.position and (struck.has(answer.position) or b[at] == answer)
+    b[at].question == answer.question and (ratios.has(answer.question.ratio) or b[at] == answer)
   }
 
-  claim a.filter(it => not struck.has(it.position)) == b.filter(it => not struck.has(it.position))
+  claim a.filter(it => not ratios.has(it.question.ratio))
+    == b.filter(it => not ratios.has(it.question.ratio))
 
   if a.size > 0 {
-    only_struck_answers_differ(a[..a.size - 1], b[..b.size - 1], struck)
+    only_left_out_answers_differ(a[..a.size - 1], b[..b.size - 1], ratios)
   }
 }
 

@@ -41,12 +41,13 @@ test "part of a set isn't scored" {
   expect after_guessing(75).answers().map(it => it.guess) == List.filled_by(60, at => at)
 }
 
-test "a struck guess is kept but not counted, until it's counted again" {
+test "a struck guess is kept, but no guess at its ratio is counted until it's counted again" {
   var game = after_guessing(30)
   game.strike(7)
   expect game.answers() == after_guessing(30).answers()
-  expect game.counted_answers().map(it => it.guess)
-    == List.filled_by(29, at => if at < 7 { at } else { at + 1 })
+  ratio = game.question_at(7).ratio
+  expect game.left_out_ratios() == [ratio] and game.counted_answers().size == 25
+  expect game.counted_answers() == game.answers().filter(it => it.question.ratio != ratio)
   game.count_again(7)
   expect game == after_guessing(30) and game.counted_answers() == game.answers()
 }

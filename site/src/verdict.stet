@@ -1,4 +1,5 @@
 // Puts a ranking into words. They never set two forms apart unless one is clearly ahead.
+import ./deck { Ratio }
 import ./ranking { Standing, is_clearly_ahead, is_ranking }
 
 // What the headline says, before it's worded.
@@ -123,6 +124,10 @@ pub fn comparison(standings: [Standing], standing: Standing) -> Text? {
 pub fn slips_note(strike_count: Int) -> Text? {
   if strike_count == 0 { return none }
   "{strike_count.with_noun("guess struck out as a slip", "guesses struck out as slips")}."
+}
+
+pub fn left_out_note(ratios: [Ratio]) -> Text {
+  "The charts at {ratios.map(ratio => "{ratio}%").join(" and ")} are left out of all five forms."
 }
 
 // The ranking as plain text, to send to a friend.

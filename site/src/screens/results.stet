@@ -20,7 +20,13 @@ pub view Results() {
       <p class="eyebrow">"Which chart fools you? After {@answers.size} charts:"</p>
       <h1 tabindex="-1" autofocus>{verdict.headline(@standings)}</h1>
       <p class="lead">{verdict.summary(@standings)}</p>
-      if verdict.slips_note(@strike_count) is some(note) { <p class="slips">{note}</p> }
+      if verdict.slips_note(@strike_count) is some(note) {
+        <p>
+          <span class="slips">{note}</span>
+          " "
+          <span class="left-out">{verdict.left_out_note(session.current.left_out_ratios())}</span>
+        </p>
+      }
       <Actions postcard={verdict.postcard(@standings, @counted.size, @strike_count)}/>
     </header>
     <League standings={@standings}/>

@@ -45,7 +45,7 @@ test "a struck slip stays in the table, and counts for nothing in the ranking or
   expect text_of(tab, "header .slips") == one_struck
   expect text_of(tab, ".eyebrow") == "Which chart fools you? After 30 charts:"
   expect copy_of(tab) == """
-    Which chart fools me? My average miss in points, over 29 charts:
+    Which chart fools me? My average miss in points, over 25 charts:
     1. Aligned bars: 2.0 ± 0.0 (clearly ahead of all the rest)
     2. Stacked bars: 4.0 ± 0.0 (clearly ahead of pie slices, balloons and shades)
     3. Pie slices: 6.0 ± 0.0 (clearly ahead of balloons and shades)
@@ -299,12 +299,12 @@ fn findings(tab: BrowserTab) -> List<Text> {
   found + [own_numbers_screen(tab)]
 }
 
-test "two struck in one form leave it four guesses, and what they were changes no finding" {
+test "two strikes leave each form four guesses, and no guess at their ratios changes a finding" {
   set_time_limit(120s)
   form = Form.all[each(0..5)]
   var found = List<List<Text>>()
   for (low, high) in [(0, 100), (100, 0), (13, 91)] {
-    tab = finish_steady_but([(form, 13, low), (form, 91, high)])
+    tab = finish_steady_but(Form.all.flat_map(it => [(it, 13, low), (it, 91, high)]))
     strike(tab, "{form.title} at 13%: you guessed {low}%")
     strike(tab, "{form.title} at 91%: you guessed {high}%")
     expect_steady_ranking(tab)
