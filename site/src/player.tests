@@ -47,7 +47,7 @@ pub fn finish_known_game() -> BrowserTab {
   tab
 }
 
-const first_ratios = [13, 30, 45, 55, 77, 91]
+pub const first_ratios = [13, 30, 45, 55, 77, 91]
 
 // Finishes the game of seed 11. Each form, in the usual order, has a list of how many points too
 // high its guesses are, from the smallest ratio to the largest.
