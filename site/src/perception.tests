@@ -89,3 +89,35 @@ test "no other power fits better, and a lean is only named if the curve earns it
 test "a single miss of one point isn't exact" {
   expect eye_for([(20, 20), (40, 41), (60, 60), (80, 80)]).lean == :unsteady
 }
+
+// The ratios of seed 11's first few sets, with the lowest first.
+fn ratios_of(sets: Int) -> List<Int> {
+  deck.deal_sets(11, sets).filter(it => it.form == :aligned).map(it => Int(it.ratio)).sorted()
+}
+
+// What's fitted to a player who sees this power, and has normal noise of 6 points.
+fn noisy_eye(ratios: [Int], power: F64, edit rng: random.Rng) -> Eye {
+  eye_for(ratios.map(ratio => {
+    seen = 100.0 * (F64(ratio) / 100.0).pow(power)
+    (ratio, (seen + 6.0 * rng.normal()).round().to_int_clamped(0, 100))
+  }))
+}
+
+test "however many guesses count, luck is a steady bend less than one time in 20" {
+  set_time_limit(120s)
+  (sets, left_out) = (each(1, 2, 3), each(0, 1, 2))
+  ratios = ratios_of(sets)[left_out..].list()
+  var rng = random.new(1)
+  expect List
+      .filled_by(1000, _ => noisy_eye(ratios, 1.0, edit rng))
+      .count(it => it.has_steady_bend())
+    < 50
+}
+
+test "however many guesses count, going by width is found at least four times in five" {
+  (sets, left_out) = (each(1, 2, 3), each(0, 1, 2))
+  ratios = ratios_of(sets)[..6 * sets - left_out].list()
+  var rng = random.new(1)
+  expect List.filled_by(100, _ => noisy_eye(ratios, 0.5, edit rng)).count(it => it.lean == :swells)
+    >= 80
+}
