@@ -148,8 +148,8 @@ async function compareSettings(tab) {
     ["quiz", { seed: 7, guesses: [50], is_playing: true }, "main", 2],
     ["results", finished, "main", 9],
     ["second look", finished, "dialog[open]", 1, ".guess"],
-    // This comes last, since a reload stays on it. Always guessing 90 is a steady bend in every form.
-    ["own numbers", { ...finished, guesses: Array(30).fill(90) }, ".try-numbers", 10, "header .primary + button"],
+    // This comes last, since a reload stays on it. Always guessing 75 is a steady bend in every form.
+    ["own numbers", { ...finished, guesses: Array(30).fill(75) }, ".try-numbers", 10, "header .primary + button"],
   ];
   await send("Emulation.setDeviceMetricsOverride", { width: 1100, height: 4000, deviceScaleFactor: 1, mobile: false });
   for (const [screen, game, within, count, opener] of screens) {

@@ -9,8 +9,14 @@ import ./ledger { Ledger }
 const least_hundredths = 20
 const most_hundredths = 400
 
-// A bend is only called steady if it accounts for at least this share of the squared misses.
-const steady_share = 0.4
+// A bend is only called steady if it accounts for at least this share of the squared misses. The
+// fewer guesses there are, the more of them a curve can fit by luck.
+table steady_share(guess_count: Size) -> F64 {
+  0..=4 => 0.85
+  5     => 0.75
+  6     => 0.65
+  else  => 0.4
+}
 
 pub type Lean = exact | unsteady | swells | shrinks
 
@@ -20,16 +26,23 @@ pub data Eye { power: F64, lean: Lean }
 pub fn fit(answers: [Answer]) -> Eye {
   var power = 1.0
   for hundredths in least_hundredths..=most_hundredths {
-    tried = F64(hundredths) / 100.0
+    tried = power_of(hundredths)
     if misfit(answers, tried) < misfit(answers, power) { power = tried }
   }
 
   Eye { power, lean: lean(answers, power) }
 }
 
+fn power_of(hundredths: Int) -> F64 { F64(hundredths) / 100.0 }
+
 fn lean(answers: [Answer], power: F64) -> Lean {
   if answers.all(answer => answer.miss() == 0) { return :exact }
-  if misfit(answers, power) > (1.0 - steady_share) * misfit(answers, 1.0) { return :unsteady }
+
+  // A fit that ran out of powers to try hasn't found the curve.
+  if power <= power_of(least_hundredths) or power >= power_of(most_hundredths) { return :unsteady }
+
+  most_unexplained = (1.0 - steady_share(answers.size)) * misfit(answers, 1.0)
+  if misfit(answers, power) > most_unexplained { return :unsteady }
   if power < 1.0 { :swells } else { :shrinks }
 }
 

@@ -18,9 +18,16 @@ test "misses that go both ways are no steady lean, and no misses are no bend at 
   expect eye_for([(20, 20), (60, 60)]) == Eye { power: 1.0, lean: :exact }
 }
 
-test "always guessing 0 or 100 gives the furthest bend each way" {
-  expect eye_for([(20, 0), (60, 0)]) == Eye { power: 4.0, lean: :shrinks }
-  expect eye_for([(20, 100), (60, 100)]) == Eye { power: 0.2, lean: :swells }
+test "always guessing 0 or 100 gives the furthest bend each way, which isn't steady" {
+  expect eye_for([(20, 0), (60, 0)]) == Eye { power: 4.0, lean: :unsteady }
+  expect eye_for([(20, 100), (60, 100)]) == Eye { power: 0.2, lean: :unsteady }
+}
+
+test "a power at either end isn't steady however well it fits, and the next one in is" {
+  expect eye_for([(10, 63), (13, 66), (30, 79), (45, 85)]) == Eye { power: 0.2, lean: :unsteady }
+  expect eye_for([(10, 62), (13, 65), (30, 78), (45, 85)]) == Eye { power: 0.21, lean: :swells }
+  expect eye_for([(30, 1), (45, 4), (55, 9), (77, 35)]) == Eye { power: 4.0, lean: :unsteady }
+  expect eye_for([(30, 1), (45, 4), (69, 23), (77, 35)]) == Eye { power: 3.99, lean: :shrinks }
 }
 
 test "a redrawing bends every amount, and leaves the yardstick" {
@@ -70,20 +77,38 @@ fn squared_misses(pairs: [(Int, Int)], power: F64) -> F64 {
   )
 }
 
+// The rule as README.md gives it.
+fn expect_earned_lean(pairs: [(Int, Int)], eye: Eye) {
+  if pairs.all(((ratio, guess)) => guess == ratio) {
+    expect eye.lean == :exact
+    return
+  }
+
+  percent = 100.0 - 100.0 * squared_misses(pairs, eye.power) / squared_misses(pairs, 1.0)
+  needed = match pairs.size {
+    4 => 85.0
+    5 => 75.0
+    6 => 65.0
+    else => 40.0
+  }
+
+  is_at_an_end = eye.power.to_fixed(2) is "0.20" | "4.00"
+  match eye.lean {
+    :exact => panic("a guess missed")
+    :unsteady => expect is_at_an_end or percent < needed + 0.000001
+    :swells => expect not is_at_an_end and percent > needed - 0.000001 and eye.sees(50) > 50.0
+    :shrinks => expect not is_at_an_end and percent > needed - 0.000001 and eye.sees(50) < 50.0
+  }
+}
+
 test "no other power fits better, and a lean is only named if the curve earns it" (
   asked: [(Ratio, Guess); 6],
   other: Hundredths,
 ) {
   pairs = asked.map(((ratio, guess)) => (Int(ratio), Int(guess)))
   eye = eye_for(pairs)
-  (left, total) = (squared_misses(pairs, eye.power), squared_misses(pairs, 1.0))
-  expect left <= squared_misses(pairs, F64(other) / 100.0) + 0.000001
-  match eye.lean {
-    :exact => expect pairs.all(((ratio, guess)) => guess == ratio)
-    :unsteady => expect left > 0.6 * total - 0.000001
-    :swells => expect left < 0.6 * total + 0.000001 and eye.sees(50) > 50.0
-    :shrinks => expect left < 0.6 * total + 0.000001 and eye.sees(50) < 50.0
-  }
+  expect squared_misses(pairs, eye.power) <= squared_misses(pairs, F64(other) / 100.0) + 0.000001
+  expect_earned_lean(pairs, eye)
 }
 
 test "a single miss of one point isn't exact" {
@@ -95,12 +120,23 @@ fn ratios_of(sets: Int) -> List<Int> {
   deck.deal_sets(11, sets).filter(it => it.form == :aligned).map(it => Int(it.ratio)).sorted()
 }
 
-// What's fitted to a player who sees this power, and has normal noise of 6 points.
-fn noisy_eye(ratios: [Int], power: F64, edit rng: random.Rng) -> Eye {
-  eye_for(ratios.map(ratio => {
+// The guesses of a player who sees this power, and has normal noise of 6 points.
+fn noisy_pairs(ratios: [Int], power: F64, edit rng: random.Rng) -> List<(Int, Int)> {
+  ratios.map(ratio => {
     seen = 100.0 * (F64(ratio) / 100.0).pow(power)
     (ratio, (seen + 6.0 * rng.normal()).round().to_int_clamped(0, 100))
-  }))
+  })
+}
+
+// With this much noise, bends of these sizes fall on both sides of the line.
+test "each number of guesses has its own share to reach" {
+  (sets, left_out, power) = (each(1, 2, 3), each(0, 1, 2), each(0.8, 1.25))
+  ratios = ratios_of(sets)[left_out..].list()
+  var rng = random.new(1)
+  for _ in 0..200 {
+    pairs = noisy_pairs(ratios, power, edit rng)
+    expect_earned_lean(pairs, eye_for(pairs))
+  }
 }
 
 test "however many guesses count, luck is a steady bend less than one time in 20" {
@@ -108,16 +144,28 @@ test "however many guesses count, luck is a steady bend less than one time in 20
   (sets, left_out) = (each(1, 2, 3), each(0, 1, 2))
   ratios = ratios_of(sets)[left_out..].list()
   var rng = random.new(1)
-  expect List
-      .filled_by(1000, _ => noisy_eye(ratios, 1.0, edit rng))
-      .count(it => it.has_steady_bend())
-    < 50
+  eyes = List.filled_by(1000, _ => eye_for(noisy_pairs(ratios, 1.0, edit rng)))
+  expect eyes.count(eye => eye.has_steady_bend()) < 50
 }
 
 test "however many guesses count, going by width is found at least four times in five" {
   (sets, left_out) = (each(1, 2, 3), each(0, 1, 2))
   ratios = ratios_of(sets)[..6 * sets - left_out].list()
   var rng = random.new(1)
-  expect List.filled_by(100, _ => noisy_eye(ratios, 0.5, edit rng)).count(it => it.lean == :swells)
-    >= 80
+  eyes = List.filled_by(100, _ => eye_for(noisy_pairs(ratios, 0.5, edit rng)))
+  expect eyes.count(eye => eye.lean == :swells) >= 80
+}
+
+// README.md gives these figures.
+test "luck alone gives some form a steady bend in about one game of 30 charts in eight" {
+  set_time_limit(120s)
+  (sets, left_out, expected) = each((1, 0, 255), (1, 2, 235), (2, 0, 210), (3, 0, 40))
+  ratios = ratios_of(sets)[left_out..].list()
+  var rng = random.new(1), lucky_games = 0
+  for _ in 0..2000 {
+    eyes = List.filled_by(5, _ => eye_for(noisy_pairs(ratios, 1.0, edit rng)))
+    if eyes.any(eye => eye.has_steady_bend()) { lucky_games += 1 }
+  }
+
+  expect lucky_games == expected
 }

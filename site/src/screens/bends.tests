@@ -1,6 +1,8 @@
 // Whether a bend is steady, which "Through your eyes" and "Try my own numbers" both say.
-import test_tabs { BrowserTab, css, role }
+import json
+import test_tabs { BrowserTab, css, open_tab, role }
 import ../forms { Form }
+import ../game { Game, Position }
 import ../player { enter_numbers, finish_steady_but, first_ratios, strike, text_of }
 
 with test_tabs
@@ -45,4 +47,37 @@ test "72% is a steady bend with six guesses, but 70% isn't once a strike leaves 
   strike(tab, "Aligned bars at 77%: you guessed 81%")
   tab.click(role(:tab, "Aligned bars"))
   expect_no_steady_bend(tab, "0.87")
+}
+
+// How many points too high a guess is.
+type Offset = Int where -9 <= it <= 9
+
+// A form that leans by several points, with this much noise, is near the line.
+test "whatever was guessed and struck, both screens agree on each form's bend" (
+  leans: [Offset; 5],
+  noise: [Offset; 30],
+  strikes: [Position; 2],
+) {
+  set_time_limit(120s)
+  var game = Game(11)
+  for position, offset in noise {
+    question = game.question_at(position)
+    game.play()
+    game.answer(position, (question.ratio + leans[Int(question.form)] + offset / 2).clamp(0, 100))
+  }
+
+  for position in strikes { game.strike(position) }
+  tab = open_tab("/")
+  tab.store(:local, "game", json.encode(game))
+  steady_forms = Form.all.filter(form => {
+    tab.click(role(:tab, form.title))
+    text_of(tab, ".explanation h3").ends_with("to you than they are.")
+  })
+
+  tab.click("Try my own numbers")
+  for form in Form.all {
+    is_steady = steady_forms.has(form)
+    expect text_of(tab, ".card-{form.name} .bend").starts_with("You have a steady") == is_steady
+    expect tab.count(css(".card-{form.name} .seen")) == Int(is_steady)
+  }
 }
