@@ -2,12 +2,7 @@
 // Plays the built site in Chromium, going only by the pixels of each chart. The page tests read the
 // SVG, so they can't see what the style sheets do to it.
 import assert from "node:assert/strict";
-import { spawn } from "node:child_process";
-import { once } from "node:events";
-import fs from "node:fs";
-import http from "node:http";
-import os from "node:os";
-import path from "node:path";
+import { inChromium, newProfile, siteUrl } from "./chromium.mjs";
 
 const pixelRatio = 3;
 
@@ -120,7 +115,7 @@ async function openGame({ send, run, until }, game) {
     source: `localStorage.setItem("game", '${JSON.stringify(game)}')`,
   });
   await run(`window.isOld = true`);
-  await send("Page.navigate", { url: `http://127.0.0.1:${server.address().port}/` });
+  await send("Page.navigate", { url: siteUrl });
   await until(`!window.isOld && document.querySelector("main") !== null`);
   await send("Page.removeScriptToEvaluateOnNewDocument", { identifier });
 }
@@ -257,65 +252,9 @@ async function play(tab) {
   assert.equal(topics.size, 6, "every topic's color was tried");
 }
 
-// Speaks the DevTools protocol to a new tab, over Chromium's pipe.
-async function openTab(chromium) {
-  const waiting = new Map();
-  let unread = "", lastId = 0, sessionId;
-  chromium.stdio[4].setEncoding("utf8").on("data", (text) => {
-    const messages = (unread + text).split("\0");
-    unread = messages.pop();
-    for (const message of messages.map((it) => JSON.parse(it))) waiting.get(message.id)?.(message);
-  });
-  const send = (method, params) =>
-    new Promise((resolve, reject) => {
-      waiting.set(++lastId, ({ result, error }) => (error ? reject(new Error(`${method}: ${error.message}`)) : resolve(result)));
-      chromium.stdio[3].write(`${JSON.stringify({ id: lastId, sessionId, method, params })}\0`);
-    });
-  async function run(expression) {
-    const reply = await send("Runtime.evaluate", { expression, awaitPromise: true, returnByValue: true });
-    assert(!reply.exceptionDetails, reply.result.description);
-    return reply.result.value;
-  }
-  async function until(condition) {
-    for (const deadline = Date.now() + 30_000; !(await run(condition)); ) {
-      assert(Date.now() < deadline, `it never came true that ${condition}`);
-      await new Promise((resolve) => setTimeout(resolve, 10));
-    }
-  }
-  const { targetId } = await send("Target.createTarget", { url: "about:blank" });
-  ({ sessionId } = await send("Target.attachToTarget", { targetId, flatten: true }));
-  await send("Page.enable");
-  return { send, run, until };
-}
-
-const types = { ".html": "text/html", ".js": "text/javascript", ".css": "text/css", ".svg": "image/svg+xml" };
-const server = http.createServer((request, response) => {
-  const file = path.join(process.env.SITE, request.url === "/" ? "index.html" : path.normalize(request.url));
-  if (!fs.existsSync(file)) return response.writeHead(404).end();
-  response.writeHead(200, { "content-type": types[path.extname(file)] ?? "" }).end(fs.readFileSync(file));
+await inChromium(newProfile(), async (tab) => {
+  await compareSettings(tab);
+  await pasteTooMuch(tab);
+  await strikeLastGuess(tab);
+  await play(tab);
 });
-await once(server.listen(0, "127.0.0.1"), "listening");
-
-// Chromium's sandbox won't start for root. It only ever loads this site.
-const profile = fs.mkdtempSync(path.join(os.tmpdir(), "pixels-"));
-const flags = ["--headless", "--remote-debugging-pipe", "--force-color-profile=srgb", `--user-data-dir=${profile}`];
-if (process.getuid() === 0) flags.push("--no-sandbox");
-const chromium = spawn(process.env.CHROME_PATH ?? "chromium", flags, {
-  stdio: ["ignore", "ignore", "ignore", "pipe", "pipe"],
-  timeout: 300_000,
-});
-const exited = once(chromium, "exit");
-try {
-  const checked = openTab(chromium).then(async (tab) => {
-    await compareSettings(tab);
-    await pasteTooMuch(tab);
-    await strikeLastGuess(tab);
-    await play(tab);
-  });
-  await Promise.race([checked, exited.then(() => assert.fail("Chromium stopped early"))]);
-} finally {
-  chromium.kill();
-  await exited;
-  server.close();
-  fs.rmSync(profile, { recursive: true, force: true, maxRetries: 10 });
-}
