@@ -1,0 +1,69 @@
+#!/usr/bin/env node
+// Plays the built site, kills the whole of Chromium, and opens it again. A browser is slow to write
+// some kinds of storage to disk, which the simulated one can't show.
+import assert from "node:assert/strict";
+import { setTimeout as sleep } from "node:timers/promises";
+import { inChromium, newProfile, siteUrl } from "./chromium.mjs";
+
+const words = `document.querySelector("main")?.innerText`;
+
+async function click({ run, until }, label) {
+  const button = `[...document.querySelectorAll("button:enabled")].find((it) => it.textContent.trim() === "${label}")`;
+  await until(`${button} !== undefined`);
+  await run(`${button}.click()`);
+}
+
+// Answers these charts, each with its own number.
+async function guess({ send, run, until }, first, last) {
+  for (let chart = first; chart <= last; chart++) {
+    await until(`document.querySelector(".count")?.textContent === "Chart ${chart} of 30"`);
+    await run(`document.querySelector("#guess").select()`);
+    await send("Input.insertText", { text: `${chart}` });
+    await until(`!document.querySelector("form .primary").disabled`);
+    await run(`document.querySelector("form .primary").click()`);
+  }
+}
+
+// Each visit ends with the browser being killed, two seconds after its last move. The next has to
+// open with the same words.
+async function playThroughKills(visits) {
+  const profile = newProfile();
+  let left;
+  for (const [leftShowing, moves] of [...visits, []]) {
+    await inChromium(profile, async (tab) => {
+      await tab.send("Page.navigate", { url: siteUrl });
+      await tab.until(`document.querySelector("main") !== null`);
+      if (left !== undefined) {
+        // What the kill took comes back a moment after the page opens, and nothing else may follow it.
+        await tab.until(`${words} === ${JSON.stringify(left)}`);
+        await sleep(500);
+        assert.equal(await tab.run(words), left);
+      }
+      if (!moves) return;
+      await moves(tab);
+      await sleep(2000);
+      left = await tab.run(words);
+      assert(left.includes(leftShowing), `"${leftShowing}" isn't in: ${left}`);
+      console.log(`killed at "${leftShowing}"`);
+    });
+  }
+}
+
+async function startOver(tab) {
+  await click(tab, "Start over");
+  await click(tab, "Erase my guesses");
+}
+
+await playThroughKills([
+  ["Chart 26 of 30", async (tab) => {
+    await click(tab, "Test my eyes");
+    await guess(tab, 1, 25);
+  }],
+  ["Test my eyes", async (tab) => {
+    await guess(tab, 26, 30);
+    await tab.until(`document.querySelector(".guess") !== null`);
+    const guesses = await tab.run(`[...document.querySelectorAll(".guess")].map((it) => parseInt(it.textContent))`);
+    assert.deepEqual(guesses.sort((a, b) => a - b), Array.from({ length: 30 }, (_, at) => at + 1));
+    await startOver(tab);
+  }],
+]);
