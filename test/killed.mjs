@@ -25,12 +25,14 @@ async function guess({ send, run, until }, first, last) {
 }
 
 // Each visit ends with the browser being killed, two seconds after its last move. The next has to
-// open with the same words.
-async function playThroughKills(visits) {
+// open with the same words. A game in the old storage is put back for each visit, since a kill can
+// undo any write there.
+async function playThroughKills(oldGame, visits) {
   const profile = newProfile();
   let left;
   for (const [leftShowing, moves] of [...visits, []]) {
     await inChromium(profile, async (tab) => {
+      if (oldGame) await tab.send("Page.addScriptToEvaluateOnNewDocument", { source: `localStorage.game = '${oldGame}'` });
       await tab.send("Page.navigate", { url: siteUrl });
       await tab.until(`document.querySelector("main") !== null`);
       if (left !== undefined) {
@@ -54,7 +56,7 @@ async function startOver(tab) {
   await click(tab, "Erase my guesses");
 }
 
-await playThroughKills([
+await playThroughKills(null, [
   ["Chart 26 of 30", async (tab) => {
     await click(tab, "Test my eyes");
     await guess(tab, 1, 25);
@@ -66,4 +68,15 @@ await playThroughKills([
     assert.deepEqual(guesses.sort((a, b) => a - b), Array.from({ length: 30 }, (_, at) => at + 1));
     await startOver(tab);
   }],
+]);
+
+const struckLabels = `[...document.querySelectorAll(".struck")].map((it) => it.ariaLabel)`;
+const finished = `{"seed":7,"guesses":[${Array(30).fill(50)}],"is_playing":false,"steps_back":0,"struck":[0]}`;
+await playThroughKills(finished, [
+  ["2 guesses struck out as slips.", async (tab) => {
+    assert.deepEqual(await tab.run(struckLabels), ["Aligned bars at 19%: you guessed 50%, struck out"]);
+    await tab.run(`document.querySelector(".guess:not(.struck)").click()`);
+    await click(tab, "Strike out as a slip");
+  }],
+  ["Test my eyes", startOver],
 ]);

@@ -1,5 +1,5 @@
 import json
-import test_tabs { BrowserTab, open_blank_tab, open_tab }
+import test_tabs { BrowserTab, css, open_blank_tab, open_tab }
 import ./game { Guess }
 import ./player { start }
 
@@ -144,4 +144,66 @@ test "whatever happens meanwhile, accepting erases the game that was asked about
 fn send(edit game: Game, percent: Guess) {
   game.play()
   game.answer(game.asking() else panic("the game is over"), percent)
+}
+
+// A game with this many guesses of 50. If they finish a set, the first is struck.
+fn saved_game(count: Int) -> Text {
+  var game = Game(7)
+  for _ in 0..count { send(edit game, 50) }
+  game.strike(0)
+  json.encode(game)
+}
+
+// Each presses the buttons that it needs if they're there, so any can follow any other.
+type Move = play_on(Guess) | go_back | take_a_break | change_strike | start_over
+
+fn make(tab: BrowserTab, move: Move) {
+  is_in_quiz = tab.is_visible("Pause")
+  match move {
+    :play_on(percent) => if is_in_quiz {
+      player.guess(tab, percent)
+    } else {
+      tab.click(css(".primary"))
+    }
+    :go_back => if is_in_quiz and tab.is_enabled("Back") { tab.click("Back") }
+    :take_a_break => if is_in_quiz { tab.click("Pause") }
+    :change_strike => if tab.count(css(".guess")) > 0 {
+      tab.click(css(".guess[aria-label^='Aligned bars at 19%']"))
+      tab.click(css("dialog > .row button:last-child"))
+    }
+    :start_over => {
+      if is_in_quiz { tab.click("Pause") }
+      if tab.is_visible("Start over") {
+        tab.click("Start over")
+        tab.click("Erase my guesses")
+      }
+    }
+  }
+}
+
+type Saved = nothing | nearly_finished | finished
+
+// At worst, a kill undoes every write to `:local`, and the tab's own storage goes with it.
+test "whatever moves were made, a killed browser opens where it was" (
+  moves: [Move; 4],
+  at_first: Saved,
+) {
+  set_time_limit(120s)
+  on_disk: Text? = match at_first {
+    :nothing => none
+    :nearly_finished => saved_game(29)
+    :finished => saved_game(30)
+  }
+
+  tab = open_blank_tab()
+  tab.store(:local, "game", on_disk)
+  tab.visit("/")
+  for move in moves { make(tab, move) }
+  left = tab.screen()
+  tab.close()
+
+  reopened = open_blank_tab()
+  reopened.store(:local, "game", on_disk)
+  reopened.visit("/")
+  expect reopened.screen() == left
 }
