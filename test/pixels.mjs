@@ -6,6 +6,9 @@ import { inChromium, newProfile, siteUrl } from "./chromium.mjs";
 
 const pixelRatio = 3;
 
+// This is where Stet keeps the slot "game" of the area `:unsent`.
+const savedGame = `localStorage["stet-account/:unsent/game"]`;
+
 // These are distances in CIELAB, where about 2 can just be seen.
 const standsOut = 40;
 const isVisible = 8;
@@ -112,7 +115,7 @@ function readChart(name, { marks, paper }) {
 
 async function openGame({ send, run, until }, game) {
   const { identifier } = await send("Page.addScriptToEvaluateOnNewDocument", {
-    source: `localStorage.setItem("game", '${JSON.stringify(game)}')`,
+    source: `${savedGame} = '${JSON.stringify(game)}'`,
   });
   await run(`window.isOld = true`);
   await send("Page.navigate", { url: siteUrl });
@@ -192,7 +195,7 @@ async function pasteTooMuch(tab) {
     await until(`document.querySelector("#problem").textContent === "${problem}"`);
     console.log(`${Date.now() - began} ms: ${problem || "charted"}`);
   }
-  assert.equal(await run(`JSON.parse(localStorage.game).guesses.length`), 90);
+  assert.equal(await run(`JSON.parse(${savedGame}).guesses.length`), 90);
   await run(`document.querySelector("header button").click()`);
 }
 
@@ -206,7 +209,7 @@ async function strikeLastGuess(tab) {
   await run(`document.querySelector("dialog[open] > .row button:last-child").click()`);
   await until(`document.querySelector(".slips") !== null`);
   console.log(`${Date.now() - began} ms: struck out`);
-  assert.deepEqual(await run(`JSON.parse(localStorage.game).struck`), [89]);
+  assert.deepEqual(await run(`JSON.parse(${savedGame}).struck`), [89]);
   for (const setting of Object.keys(settings)) {
     await setBrowser(send, setting);
     const crossed = await run(`[...document.querySelectorAll(".guess")]

@@ -26,7 +26,7 @@ pub fn play_set(tab: BrowserTab, eye: fn(Str, Int) -> Int) {
 // Starts the game whose first set has the ratios 19, 37, 38, 54, 79 and 87.
 pub fn start_known_game() -> BrowserTab {
   tab = open_tab("/")
-  tab.store(:local, "game", `{"seed":7,"guesses":[],"is_playing":true}`)
+  tab.store(:unsent, "game", `{"seed":7,"guesses":[],"is_playing":true}`)
   tab
 }
 
@@ -53,7 +53,7 @@ pub const first_ratios = [13, 30, 45, 55, 77, 91]
 // high its guesses are, from the smallest ratio to the largest.
 pub fn finish_too_high(points: [[Int; 6]; 5]) -> BrowserTab {
   tab = open_tab("/")
-  tab.store(:local, "game", `{"seed":11,"guesses":[],"is_playing":true}`)
+  tab.store(:unsent, "game", `{"seed":11,"guesses":[],"is_playing":true}`)
   play_set(tab, (name, ratio) => {
     form = Form.from_name(name) else panic("there's no such form")
     at = first_ratios.find(ratio) else panic("seed 11 has no such ratio")

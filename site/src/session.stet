@@ -6,7 +6,19 @@ import ./game { AlreadyGone, Game, Position, TooManyStrikes, parse_guess }
 
 pub const no_strike_left = "You can strike out at most two guesses."
 
-live saved = storage.slot("game", Game(0), on.outside_change: @draft = none)
+// Earlier releases saved the game in `:local`, where a killed browser loses a minute of writes.
+live old_save = storage.slot("game", Game(0), on.outside_change: @draft = none)
+
+// The old save only stands in until there's a move to save. Copying it as the page opens could
+// overwrite a newer game, since after a kill that takes a moment to come back.
+live saved = storage.slot("game", @old_save.value, area: :unsent, on.outside_change: @draft = none)
+
+// Otherwise, guesses that were erased would stay on the device.
+task remove_old_save {
+  run while @old_save.found is not none and @saved.found is not none and not @saved.has_failed
+
+  _ = Storage.set(:local, "game", none)
+}
 
 pub live current = @saved.value
 

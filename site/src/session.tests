@@ -55,9 +55,9 @@ test "a question that was left open erases its own game, though that has gained 
 test "a tab that missed the new game shows it, and can then erase it by asking again" {
   tab = ask_after_five_guesses()
   other_game = `{"seed":1,"guesses":[50,50],"is_playing":false}`
-  tab.store(:local, "game", other_game, is_heard: false)
+  tab.store(:unsent, "game", other_game, is_heard: false)
   tab.click("Erase my guesses")
-  expect tab.stored(:local, "game") == other_game
+  expect tab.stored(:unsent, "game") == other_game
   expect tab.is_visible(already_gone) and tab.is_visible("2 of 30 answered")
 
   tab.click("Start over")
@@ -89,10 +89,10 @@ test "a tab whose save failed erases only its own copy, if another tab has saved
   }
 
   guess_and_pause(second, 2)
-  left = second.stored(:local, "game")
+  left = second.stored(:unsent, "game")
 
   first.click("Erase my guesses")
-  expect second.stored(:local, "game") == left and second.is_visible("Carry on")
+  expect second.stored(:unsent, "game") == left and second.is_visible("Carry on")
   expect first.is_visible("Test my eyes")
   expect first.is_visible("Your changes couldn't be saved on this device.")
 }
@@ -112,9 +112,8 @@ test "whatever happens meanwhile, accepting erases the game that was asked about
   var game = Game(if is_seed_zero { 0 } else { 7 }), is_same_game = true
   for _ in 0..if is_on_results { 30 } else { 1 } { send(edit game, 50) }
   game.pause()
-  tab = open_blank_tab()
-  tab.store(:local, "game", json.encode(game))
-  tab.visit("/")
+  tab = open_tab("/")
+  tab.store(:unsent, "game", json.encode(game))
   tab.click("Start over")
 
   var left: Text? = none
@@ -135,9 +134,9 @@ test "whatever happens meanwhile, accepting erases the game that was asked about
     left = if move is :clear_storage { none } else { json.encode(game) }
   }
 
-  tab.store(:local, "game", left, is_heard: is_heard)
+  tab.store(:unsent, "game", left, is_heard: is_heard)
   tab.click("Erase my guesses")
-  expect tab.stored(:local, "game") == if is_same_game { json.encode(Game(0)) } else { left }
+  expect tab.stored(:unsent, "game") == if is_same_game { json.encode(Game(0)) } else { left }
   expect tab.is_visible(already_gone) == not is_same_game
 }
 
@@ -206,4 +205,57 @@ test "whatever moves were made, a killed browser opens where it was" (
   reopened.store(:local, "game", on_disk)
   reopened.visit("/")
   expect reopened.screen() == left
+}
+
+fn open_old_save(text: Str) -> BrowserTab {
+  tab = open_blank_tab()
+  tab.store(:local, "game", text)
+  tab.visit("/")
+  tab
+}
+
+test "a game that an earlier release saved opens as it was, and opening it saves nothing" {
+  text = saved_game(each(5, 30, 35))
+  tab = open_old_save(text)
+  expect tab.stored(:local, "game") == text and tab.stored(:unsent, "game") is none
+
+  other = open_tab("/", browser: "other")
+  other.store(:unsent, "game", text)
+  expect tab.screen() == other.screen() and not tab.is_visible("Test my eyes")
+}
+
+test "the first move carries an old save over, in every tab, and leaves no copy of it" {
+  first = open_old_save(saved_game(5))
+  second = open_tab("/")
+  player.guess(first, 50)
+  expect second.is_visible("Chart 7 of 30") and second.stored(:local, "game") is none
+  player.guess(second, 50)
+  expect first.is_visible("Chart 8 of 30") and first.stored(:unsent, "game") == saved_game(7)
+}
+
+test "until its first move, a tab follows one that's still on an earlier release" {
+  tab = open_old_save(saved_game(5))
+  tab.type("Your guess", "77")
+  tab.store(:local, "game", saved_game(6))
+  expect tab.is_visible("Chart 7 of 30") and tab.value("Your guess") == ""
+  player.guess(tab, 50)
+  expect tab.stored(:unsent, "game") == saved_game(7)
+}
+
+test "an old save is kept until a move has really been saved" {
+  tab = open_old_save(saved_game(5))
+  tab.set_storage_full(true)
+  player.guess(tab, 50)
+  expect tab.is_visible("Chart 7 of 30") and tab.stored(:local, "game") == saved_game(5)
+  expect tab.is_visible("Your changes couldn't be saved on this device.")
+
+  tab.set_storage_full(false)
+  player.guess(tab, 50)
+  expect tab.stored(:unsent, "game") == saved_game(7) and tab.stored(:local, "game") is none
+}
+
+test "a game that comes back after a kill takes the place of the old save" {
+  tab = open_old_save(saved_game(30))
+  tab.store(:unsent, "game", json.encode(Game(0)))
+  expect tab.is_visible("Test my eyes") and tab.stored(:local, "game") is none
 }

@@ -68,7 +68,7 @@ test "whatever was guessed and struck, both screens agree on each form's bend" (
 
   for position in strikes { game.strike(position) }
   tab = open_tab("/")
-  tab.store(:local, "game", json.encode(game))
+  tab.store(:unsent, "game", json.encode(game))
   steady_forms = Form.all.filter(form => {
     tab.click(role(:tab, form.title))
     text_of(tab, ".explanation h3").ends_with("to you than they are.")

@@ -77,7 +77,7 @@ test "guessing 0 or 100 every time still draws every form" {
 test "a redrawn slice can be more than half the pie" {
   tab = start_known_game()
   zeros = List.filled(30, "0").join(",")
-  tab.store(:local, "game", "\{\"seed\":2,\"guesses\":[{zeros}],\"is_playing\":false}")
+  tab.store(:unsent, "game", "\{\"seed\":2,\"guesses\":[{zeros}],\"is_playing\":false}")
   tab.click(role(:tab, "Pie slices"))
   expect sizes(tab, ".seen .chart", ".mark").any(angle => angle > 180.0)
 }

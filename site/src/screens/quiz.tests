@@ -153,7 +153,7 @@ test "whatever she does, each chart keeps the last guess that was sent for it" (
     expect text_of(tab, ".count") == "Chart {at + 1} of 30"
     expect tab.value("Your guess") == if at < sent.size { "{sent[at]}" } else { "" }
     expect tab.count(css(".answered")) == sent.size
-    saved = json.decode<Game>(tab.stored(:local, "game") else "")
+    saved = json.decode<Game>(tab.stored(:unsent, "game") else "")
     expect saved.seed == 7 and saved.guesses == sent
   }
 }
@@ -181,7 +181,7 @@ test "a guess that's half made in one tab is dropped when another tab moves on" 
 test "a guess doesn't land on a game that another tab has just started" {
   tab = start()
   other_game = `{"seed":1,"guesses":[],"is_playing":true}`
-  tab.store(:local, "game", other_game, is_heard: false)
+  tab.store(:unsent, "game", other_game, is_heard: false)
   guess(tab, 10)
   expect tab.is_visible("Chart 1 of 30")
 }

@@ -245,7 +245,7 @@ const first_guess = "Aligned bars at 19%: you guessed 50%"
 
 fn open_game(saved: Str) -> BrowserTab {
   tab = open_tab("/")
-  tab.store(:local, "game", saved)
+  tab.store(:unsent, "game", saved)
   tab
 }
 
@@ -253,9 +253,9 @@ test "a tab that has fallen behind keeps another's strike and guesses, and never
   (meanwhile, expected) = each(([5], [5, 0]), ([0], [0]), ([5, 35], [5, 35]))
   tab = open_game(saved_game(7, 1, []))
   tab.click(first_guess)
-  tab.store(:local, "game", saved_game(7, 2, meanwhile), is_heard: false)
+  tab.store(:unsent, "game", saved_game(7, 2, meanwhile), is_heard: false)
   tab.click("Strike out as a slip")
-  expect tab.stored(:local, "game") == saved_game(7, 2, expected)
+  expect tab.stored(:unsent, "game") == saved_game(7, 2, expected)
   expect tab.count(css(".struck")) == expected.size and tab.count(css(".guess")) == 60
   expect tab.is_visible(at_most_two) == not expected.has(0)
 }
@@ -265,9 +265,9 @@ test "a tab that has fallen behind changes no strike in a game that has replaced
   other_game = each(saved_game(8, 1, if is_struck { [0] } else { [] }), saved_game(0, 0, []))
   tab = open_game(saved_game(7, 1, if is_struck { [0] } else { [] }))
   tab.click(if is_struck { "{first_guess}, struck out" } else { first_guess })
-  tab.store(:local, "game", other_game, is_heard: false)
+  tab.store(:unsent, "game", other_game, is_heard: false)
   tab.click(if is_struck { "Count it again" } else { "Strike out as a slip" })
-  expect tab.stored(:local, "game") == other_game
+  expect tab.stored(:unsent, "game") == other_game
   expect tab.screen() == open_tab("/").screen()
 }
 
@@ -275,7 +275,7 @@ test "an open chart closes when its game is replaced, so its offer can't land on
   tab = open_game(saved_game(7, 1, []))
   tab.click(first_guess)
   expect tab.count(role(:dialog)) == 1
-  tab.store(:local, "game", saved_game(8, 1, []))
+  tab.store(:unsent, "game", saved_game(8, 1, []))
   expect tab.count(role(:dialog)) == 0
 }
 

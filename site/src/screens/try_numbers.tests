@@ -70,9 +70,9 @@ test "her numbers change nothing in a game, even one that's being played in anot
   enter_numbers(trying, budget)
   playing = start_known_game()
   for at in 0..5 {
-    (saved, shown) = (playing.stored(:local, "game"), playing.screen())
+    (saved, shown) = (playing.stored(:unsent, "game"), playing.screen())
     trying.type("Your numbers", "A: {at}\nB: 7")
-    expect playing.stored(:local, "game") == saved and playing.screen() == shown
+    expect playing.stored(:unsent, "game") == saved and playing.screen() == shown
     guess(playing, 50)
     expect trying.value("Your numbers") == "A: {at}\nB: 7"
   }
