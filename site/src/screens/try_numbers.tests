@@ -50,6 +50,35 @@ test "too few values, too many and all zeros are refused" {
   expect text_of(tab, "#problem") == reason and tab.count(css(".chart, .legend")) == 0
 }
 
+test "a point that may group thousands is read as a decimal, with a warning that's announced" {
+  tab = open_tab("/")
+  enter_numbers(tab, "Rent: €1.200\nFood: €432")
+  expect text_of(tab, ".card-aligned .percentage") == "<1% | 100%"
+  expect text_of(tab, ".box [aria-live=polite]")
+    == "Line 1: 1.200 is read as a decimal. For thousands, write 1,200."
+  expect tab.attribute("Your numbers", "aria-invalid") != "true"
+
+  tab.type("Your numbers", "A: 5\nB: 12.345\nC: 3.142")
+  expect text_of(tab, ".box [aria-live=polite]")
+    == "Line 2: 12.345 is read as a decimal. For thousands, write 12,345."
+
+  for number in ["1,200", "1.2", "0.125", "1200.500", "1,200.500"] {
+    tab.type("Your numbers", "Rent: {number}\nFood: 432")
+    expect text_of(tab, ".box [aria-live=polite]") == "" and tab.count(css(".chart")) == 5
+  }
+}
+
+test "text that's refused gets no warning about a point" {
+  (text, reason) = each(
+    ("Rent: €1.200", "Give at least 2 values, each on its own line."),
+    ("Rent: €1.200\nFood: -3", "Line 2: A number can’t be negative."),
+  )
+
+  tab = open_tab("/")
+  enter_numbers(tab, text)
+  expect text_of(tab, ".box [aria-live=polite]") == reason
+}
+
 test "the text is kept through a reload and Start over, even if it's refused or empty" {
   text = each(budget, " Rent: 5\n\nFood 3\n", "")
   tab = finish_known_game()
