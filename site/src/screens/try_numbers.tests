@@ -79,6 +79,32 @@ test "text that's refused gets no warning about a point" {
   expect text_of(tab, ".box [aria-live=polite]") == reason
 }
 
+type Group = Int where 0 <= it <= 999
+type Sign = bare | euros | spaced_pounds | percent
+
+test "no number with points for its thousands is charted without a word about its line" (
+  groups: [Group; 3],
+  has_millions: Bool,
+  sign: Sign,
+  lines_above: [Bool; 3],
+) {
+  whole = 1000 * max(groups[0], 1) + groups[1]
+  figures =
+    (if has_millions { 1000 * whole + groups[2] } else { whole }).with_commas().replace(",", ".")
+  number = match sign {
+    :bare => figures
+    :euros => "€{figures}"
+    :spaced_pounds => "£ {figures}"
+    :percent => "{figures}%"
+  }
+
+  above = List.filled_by(3, at => if lines_above[at] { "Item {at}: 0.125\n" } else { "\n" })
+  tab = open_tab("/")
+  enter_numbers(tab, "{above.join("")}Rent: {number}\nFood: 432")
+  expect text_of(tab, ".box [aria-live=polite]").starts_with("Line 4: ")
+  expect tab.count(css(".chart")) == if has_millions { 0 } else { 5 }
+}
+
 test "the text is kept through a reload and Start over, even if it's refused or empty" {
   text = each(budget, " Rent: 5\n\nFood 3\n", "")
   tab = finish_known_game()
