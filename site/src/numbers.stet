@@ -95,10 +95,35 @@ pub fn parse(text: Str) -> Numbers {
   Numbers { values }
 }
 
+// In much of the world "1.200" is twelve hundred, and the text can't settle which was meant.
+pub fn point_warning(text: Str) -> Text? {
+  for at, line in text.lines() {
+    (_, number) = name_and_number(line) else continue
+    figures = without_unit(number)
+    if could_be_thousands(figures) {
+      return "Line {at + 1}: {figures} is read as a decimal. For thousands, write {figures.replace(".", ",")}."
+    }
+  }
+
+  none
+}
+
+fn could_be_thousands(figures: Str) -> Bool {
+  (whole, some(decimals)) = figures.cut('.') else return false
+  1 <= whole.size <= 3
+    and not whole.starts_with("0")
+    and decimals.size == 3
+    and (whole + decimals).bytes.all(c => c.is_digit())
+}
+
 fn parse_line(line: Str) -> Value {
-  divider = line.bytes.find_last_where(c => c is '\t' | ':') else fail Flaw.no_divider
-  (name, number) = (line[..divider], line[divider + 1..])
-  Value { name: parse_name(trim_spaces(name)), amount: parse_number(trim_spaces(number)) }
+  (name, number) = name_and_number(line) else fail Flaw.no_divider
+  Value { name: parse_name(name), amount: parse_number(number) }
+}
+
+fn name_and_number(line: Str) -> (Str, Str)? {
+  divider = try line.bytes.find_last_where(c => c is '\t' | ':')
+  (trim_spaces(line[..divider]), trim_spaces(line[divider + 1..]))
 }
 
 // Pasted text often has no-break spaces. A tab isn't a space here, since it divides columns.

@@ -77,6 +77,21 @@ test "nothing else is taken for a number" {
   expect parse_number(number) fails Flaw.not_a_number
 }
 
+test "a point is only doubted after one to three digits that don't start with 0, and before three" {
+  for number in ["1.200", "12.345", "999.999", "100.000"] {
+    for typed in [number, "€{number}", "$ {number}", "{number} %", "\u{a0}£{number}\r"] {
+      expect point_warning("A: 5\n\n \t\n1.000:00\t{typed}\nC: 3.142")
+        == "Line 4: {number} is read as a decimal. For thousands, write {number.replace(".", ",")}."
+    }
+  }
+
+  for number in [
+    "1,200", "1200", "1.", "1.2", "1.20", ".125", "0.125", "01.200", "1200.500", "1,200.500",
+  ] {
+    expect point_warning("1.200: {number}\nB: 5") is none
+  }
+}
+
 test "a name's characters are counted and compared as they're seen" {
   letter = each("W", "é", "e\u{301}", "🇫🇷", "👩‍👩‍👧")
   expect refusal_of("A: 1\n{letter.repeat(24)}: 2") is none

@@ -15,10 +15,11 @@ import ../session
 import ../verdict { tenths }
 import ./league { FormIcon }
 
-type Reading = accepted(Numbers) | refused(Refusal)
+type Reading = accepted(numbers: Numbers, warning: Text?) | refused(Refusal)
 
 fn reading_of(text: Str) -> Reading {
-  :accepted(numbers.parse(text) catch refusal { return :refused(refusal) })
+  accepted = numbers.parse(text) catch refusal { return :refused(refusal) }
+  :accepted(accepted, numbers.point_warning(text))
 }
 
 pub view TryNumbers() {
@@ -34,7 +35,7 @@ pub view TryNumbers() {
       <p>"See them in all five forms, each as a percentage of the largest."</p>
     </header>
     <NumbersBox reading={@reading}/>
-    if @reading is :accepted(accepted) { <Charts numbers={accepted}/> }
+    if @reading is :accepted(accepted, _) { <Charts numbers={accepted}/> }
   </main>
 }
 
@@ -51,8 +52,13 @@ view NumbersBox(reading: Reading) {
       value={own_numbers.text}
       on.input={own_numbers.set_text(value)}
     ></textarea>
-    <p id="problem" class="danger" aria-live="polite">
+    <p
+      id="problem"
+      class={if reading is :refused(_) { "danger" } else { "warning" }}
+      aria-live="polite"
+    >
       if reading is :refused(refusal) { {refusal.message()} }
+      if reading is :accepted(_, some(warning)) { {warning} }
     </p>
     <p id="how" class="muted">
       "Type 2 to 8 lines, each with a name, a colon and a number, or paste two columns from a spreadsheet. They stay in this browser."
