@@ -37,6 +37,21 @@ test "a bad line is refused by its number, with its reason and no charts" {
   expect text_of(tab, "#problem") == "" and tab.count(css(".legend")) > 0
 }
 
+test "a name of more than 400 code points is too long, however few characters they make" {
+  (name, is_charted) = each(
+    ("e" + "\u{301}".repeat(399), true),
+    ("e" + "\u{301}".repeat(400), false),
+    ("e" + "\u{301}".repeat(16_000), false),
+    ("👨‍👩‍👧‍👦".repeat(24), true),
+  )
+
+  tab = open_tab("/")
+  enter_numbers(tab, "{name}: 5\nFood: 432")
+  expect text_of(tab, "#problem")
+    == if is_charted { "" } else { "Line 1: A name can have at most 24 characters." }
+  expect tab.count(css(".chart")) == if is_charted { 5 } else { 0 }
+}
+
 test "too few values, too many and all zeros are refused" {
   (text, reason) = each(
     ("", "Give at least 2 values, each on its own line."),
