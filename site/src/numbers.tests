@@ -100,6 +100,32 @@ test "a name's characters are counted and compared as they're seen" {
   expect refusal_of("rent: 1\nRent: 2") is none
 }
 
+// The ways in which one character can grow without end: its start, and a piece that can be
+// repeated. Normalizing makes some of these longer, and some shorter.
+table Pile       | start: Str | piece: Str {
+  accents        | "e"        | "\u{301}"
+  double_accents | "x"        | "\u{344}"
+  vowel_signs    | "क"        | "\u{93f}"
+  selectors      | "a"        | "\u{fe0f}"
+  joined_emoji   | "👩"       | "\u{200d}👩"
+  flag_tags      | "🏴"       | "\u{e0067}"
+  hangul_vowels  | "\u{1100}" | "\u{1161}"
+}
+
+type CharacterCount = Int where 1 <= it <= 24
+type PieceCount = Int where 0 <= it <= 800
+
+test "however a name's characters are piled up, it's taken just if it has at most 400 code points" (
+  pile: Pile,
+  characters: CharacterCount,
+  pieces: PieceCount,
+) {
+  name = "{pile.start}{pile.piece.repeat(pieces / characters)}".repeat(characters)
+  expect unicode.grapheme_count(name) == characters
+  expected: Refusal? = if name.char_count() > 400 { :bad_line(2, :long_name) } else { none }
+  expect refusal_of("A: 1\n  {name}  : 2") == expected
+}
+
 test "it takes 2 to 8 values, of which one is above zero" {
   for count in 0..=1 { expect refusal_of(good_lines(count)) == Refusal.too_few }
   for count in 2..=8 { expect parse(good_lines(count)).values.size == count }
