@@ -183,6 +183,8 @@ async function pasteTooMuch(tab) {
     [`Array.from({ length: 200_000 }, (_, at) => "Item " + at + ": 1,234.5").join("\\n")`, "Give at most 8 values. There are 200,000 here."],
     [`"A: 1\\nB: " + "9".repeat(1_000_000)`, "Line 2: A number has to be below a trillion."],
     [`"é".repeat(1_000_000) + ": 1"`, "Line 1: A name can have at most 24 characters."],
+    [`Array.from("abcdefgh", (letter) => letter + "\\u0301".repeat(399) + ": 1").join("\\n")`, ""],
+    [`"e" + "\\u0301".repeat(16_000) + ": 1\\nFood: 432"`, "Line 1: A name can have at most 24 characters."],
     [`"A: 1\\nB: 2"`, ""],
   ];
   for (const [text, problem] of pastes) {

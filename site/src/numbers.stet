@@ -2,6 +2,10 @@
 import unicode
 
 const max_name_size = 24
+
+// One character can have any number of accents, and a browser is very slow to draw thousands.
+const max_name_code_points = 400
+
 const max_decimals = 3
 const trillion = 1_000_000_000_000
 
@@ -133,6 +137,7 @@ fn trim_spaces(text: Str) -> Str { unicode.trim_where(text, c => c.is_space() an
 fn parse_name(typed: Str) -> Text {
   if typed.is_empty() { fail Flaw.no_name }
   if typed.has('\t') { fail Flaw.tab_in_name }
+  if typed.char_count() > max_name_code_points { fail Flaw.long_name }
   if unicode.grapheme_count(typed) > max_name_size { fail Flaw.long_name }
   unicode.nfc(typed)
 }

@@ -100,6 +100,11 @@ test "a name's characters are counted and compared as they're seen" {
   expect refusal_of("rent: 1\nRent: 2") is none
 }
 
+test "a name's code points are counted as typed, and not as they're normalized" {
+  expect refusal_of("A: 1\nx{"\u{344}".repeat(399)}: 2") is none
+  expect refusal_of("A: 1\ne{"\u{301}".repeat(400)}: 2") == Refusal.bad_line(2, :long_name)
+}
+
 // The ways in which one character can grow without end: its start, and a piece that can be
 // repeated. Normalizing makes some of these longer, and some shorter.
 table Pile       | start: Str | piece: Str {
@@ -109,7 +114,7 @@ table Pile       | start: Str | piece: Str {
   selectors      | "a"        | "\u{fe0f}"
   joined_emoji   | "👩"       | "\u{200d}👩"
   flag_tags      | "🏴"       | "\u{e0067}"
-  hangul_vowels  | "\u{1100}" | "\u{1161}"
+  hangul_vowels  | "\u{ac00}" | "\u{1161}"
 }
 
 type CharacterCount = Int where 1 <= it <= 24
