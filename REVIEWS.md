@@ -1,5 +1,7 @@
 # Reviews
 
+Only question 2 below is still open. The owner has settled the others, and README.md has the rules.
+
 ## 2027-01-09, at 4dbb345 (after "Let me strike out a slip")
 
 **No bug found.** All of this was tried on the built site, in Chromium only.

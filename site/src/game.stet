@@ -245,6 +245,7 @@ pub fn Game.counted_answers(self) -> List<Answer> {
   counted
 }
 
+// Every form has each ratio once, so leaving some out takes the same questions from them all.
 proof fn leaving_out_ratios_is_fair(answers: [Answer], ratios: [Ratio]) {
   spec questions = answers.map(it => it.question)
 

@@ -24,7 +24,7 @@ pub view Results() {
         <p>
           <span class="slips">{note}</span>
           " "
-          <span class="left-out">{verdict.left_out_note(session.current.left_out_ratios())}</span>
+          <span>{verdict.left_out_note(session.current.left_out_ratios())}</span>
         </p>
       }
       <Actions postcard={verdict.postcard(@standings, @counted.size, @strike_count)}/>
