@@ -46,7 +46,8 @@ test "a name of more than 400 code points is too long, however few characters th
   )
 
   tab = open_tab("/")
-  enter_numbers(tab, "{name}: 5\nFood: 432")
+  enter_numbers(tab, "")
+  tab.paste("Your numbers", "{name}: 5\nFood: 432")
   expect text_of(tab, "#problem")
     == if is_charted { "" } else { "Line 1: A name can have at most 24 characters." }
   expect tab.count(css(".chart")) == if is_charted { 5 } else { 0 }
