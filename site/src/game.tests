@@ -1,12 +1,7 @@
-fn after_guessing(count: Int) -> Game {
-  var game = Game(5)
-  for position in 0..count {
-    game.play()
-    game.answer(position, position)
-  }
+import ./helpers { played }
 
-  game
-}
+// Each guess is its own position, so that it can be told from the others.
+fn after_guessing(count: Int) -> Game { played(5, List.filled_by(count, position => position)) }
 
 test "play stops after each set, and for good after the third" {
   expect after_guessing(29).asking() == 29

@@ -1,6 +1,23 @@
 import ./deck { Question }
 import ./forms { Form }
-import ./game { Answer }
+import ./game { Answer, Game, Guess }
+
+// Answers the chart that's waiting, and begins the next set first if need be.
+pub fn send(edit game: Game, percent: Guess) {
+  game.play()
+  game.answer(game.asking() else panic("the game is over"), percent)
+}
+
+// The game after these guesses, in the order asked, and then strikes at these positions.
+pub fn played(seed: u32, guesses: [Int], struck: [Int] = []) -> Game {
+  var game = Game(seed)
+  for percent in guesses { send(edit game, percent) }
+  for position in struck { game.strike(position) }
+  game
+}
+
+// Guesses for a game in which it doesn't matter what was guessed.
+pub fn fifties(count: Int) -> List<Int> { List.filled(count, 50) }
 
 // Each pair is a true ratio and the guess at it.
 pub fn answers_for(form: Form, pairs: [(Int, Int)]) -> List<Answer> {

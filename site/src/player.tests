@@ -1,7 +1,35 @@
 // Plays the page as a person would.
+import json
 import test_tabs { BrowserTab, css, open_tab }
 import ./forms { Form }
+import ./game { Game }
 import ./ruler
+
+// Writes the save as another tab would, or clears it. A tab that's frozen doesn't hear of that.
+pub fn save_text(tab: BrowserTab, text: Str?, is_heard: Bool = true) {
+  tab.store(:unsent, "game", text, is_heard: is_heard)
+}
+
+pub fn saved_text(tab: BrowserTab) -> Text? { tab.stored(:unsent, "game") }
+
+pub fn save(tab: BrowserTab, game: Game, is_heard: Bool = true) {
+  save_text(tab, json.encode(game), is_heard: is_heard)
+}
+
+pub fn expect_saved(tab: BrowserTab, game: Game) { expect saved_text(tab) == json.encode(game) }
+
+pub fn open_game(game: Game) -> BrowserTab {
+  tab = open_tab("/")
+  save(tab, game)
+  tab
+}
+
+// A game that's waiting for its first guess.
+pub fn just_started(seed: u32) -> Game {
+  var game = Game(seed)
+  game.play()
+  game
+}
 
 pub fn start() -> BrowserTab {
   tab = open_tab("/")
@@ -24,11 +52,7 @@ pub fn play_set(tab: BrowserTab, eye: fn(Str, Int) -> Int) {
 }
 
 // Starts the game whose first set has the ratios 19, 37, 38, 54, 79 and 87.
-pub fn start_known_game() -> BrowserTab {
-  tab = open_tab("/")
-  tab.store(:unsent, "game", `{"seed":7,"guesses":[],"is_playing":true}`)
-  tab
-}
+pub fn start_known_game() -> BrowserTab { open_game(just_started(7)) }
 
 // This player compares balloons by their widths, and has a smaller fault with each other form.
 pub fn flawed_eye(form: Str, ratio: Int) -> Int {
@@ -52,8 +76,7 @@ pub const first_ratios = [13, 30, 45, 55, 77, 91]
 // Finishes the game of seed 11. Each form, in the usual order, has a list of how many points too
 // high its guesses are, from the smallest ratio to the largest.
 pub fn finish_too_high(points: [[Int; 6]; 5]) -> BrowserTab {
-  tab = open_tab("/")
-  tab.store(:unsent, "game", `{"seed":11,"guesses":[],"is_playing":true}`)
+  tab = open_game(just_started(11))
   play_set(tab, (name, ratio) => {
     form = Form.from_name(name) else panic("there's no such form")
     at = first_ratios.find(ratio) else panic("seed 11 has no such ratio")

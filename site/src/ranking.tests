@@ -1,4 +1,5 @@
 import ./game { Guess, Position }
+import ./helpers { played }
 
 // Each pair is an error and its scatter. They go to the forms in their usual order.
 fn places(pairs: [(Int, Int)]) -> List<(Form, Int)> {
@@ -63,12 +64,7 @@ test "forms that were given the same guesses have the same score, whatever is st
   guess_by_ratio: [Guess; 100],
   strikes: [Position; 2],
 ) {
-  var game = Game(seed)
-  for position in 0..30 * sets {
-    game.play()
-    game.answer(position, guess_by_ratio[game.question_at(position).ratio])
-  }
-
+  var game = played(seed, deck.deal_sets(seed, sets).map(it => Int(guess_by_ratio[it.ratio])))
   for position in strikes {
     game.strike(position % (30 * sets))
     standings = of_answers(game.counted_answers())

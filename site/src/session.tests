@@ -1,7 +1,8 @@
 import json
 import test_tabs { BrowserTab, css, open_blank_tab, open_tab }
 import ./game { Guess }
-import ./player { start }
+import ./helpers { fifties, played, send }
+import ./player { expect_saved, open_game, save, save_text, saved_text, start }
 
 with test_tabs
 
@@ -54,10 +55,12 @@ test "a question that was left open erases its own game, though that has gained 
 
 test "a tab that missed the new game shows it, and can then erase it by asking again" {
   tab = ask_after_five_guesses()
+
+  // This leaves out the newer fields, so that saving the same game again would change its text.
   other_game = `{"seed":1,"guesses":[50,50],"is_playing":false}`
-  tab.store(:unsent, "game", other_game, is_heard: false)
+  save_text(tab, other_game, is_heard: false)
   tab.click("Erase my guesses")
-  expect tab.stored(:unsent, "game") == other_game
+  expect saved_text(tab) == other_game
   expect tab.is_visible(already_gone) and tab.is_visible("2 of 30 answered")
 
   tab.click("Start over")
@@ -89,10 +92,10 @@ test "a tab whose save failed erases only its own copy, if another tab has saved
   }
 
   guess_and_pause(second, 2)
-  left = second.stored(:unsent, "game")
+  left = saved_text(second)
 
   first.click("Erase my guesses")
-  expect second.stored(:unsent, "game") == left and second.is_visible("Carry on")
+  expect saved_text(second) == left and second.is_visible("Carry on")
   expect first.is_visible("Test my eyes")
   expect first.is_visible("Your changes couldn't be saved on this device.")
 }
@@ -109,11 +112,10 @@ test "whatever happens meanwhile, accepting erases the game that was asked about
   is_heard: Bool,
 ) {
   set_time_limit(120s)
-  var game = Game(if is_seed_zero { 0 } else { 7 }), is_same_game = true
-  for _ in 0..if is_on_results { 30 } else { 1 } { send(edit game, 50) }
+  var game = played(if is_seed_zero { 0 } else { 7 }, fifties(if is_on_results { 30 } else { 1 }))
+  var is_same_game = true
   game.pause()
-  tab = open_tab("/")
-  tab.store(:unsent, "game", json.encode(game))
+  tab = open_game(game)
   tab.click("Start over")
 
   var left: Text? = none
@@ -134,23 +136,27 @@ test "whatever happens meanwhile, accepting erases the game that was asked about
     left = if move is :clear_storage { none } else { json.encode(game) }
   }
 
-  tab.store(:unsent, "game", left, is_heard: is_heard)
+  save_text(tab, left, is_heard: is_heard)
   tab.click("Erase my guesses")
-  expect tab.stored(:unsent, "game") == if is_same_game { json.encode(Game(0)) } else { left }
+  expect saved_text(tab) == if is_same_game { json.encode(Game(0)) } else { left }
   expect tab.is_visible(already_gone) == not is_same_game
 }
 
-fn send(edit game: Game, percent: Guess) {
-  game.play()
-  game.answer(game.asking() else panic("the game is over"), percent)
+// A game with this many guesses. If they finish a set, the first is struck.
+fn game_after(count: Int) -> Game { played(7, fifties(count), struck: [0]) }
+
+// Earlier releases saved the game here.
+fn save_as_old(tab: BrowserTab, game: Game?) {
+  tab.store(:local, "game", game.map(it => json.encode(it)))
 }
 
-// A game with this many guesses of 50. If they finish a set, the first is struck.
-fn saved_game(count: Int) -> Text {
-  var game = Game(7)
-  for _ in 0..count { send(edit game, 50) }
-  game.strike(0)
-  json.encode(game)
+fn old_text(tab: BrowserTab) -> Text? { tab.stored(:local, "game") }
+
+fn open_old_save(game: Game?) -> BrowserTab {
+  tab = open_blank_tab()
+  save_as_old(tab, game)
+  tab.visit("/")
+  tab
 }
 
 // Each presses the buttons that it needs if they're there, so any can follow any other.
@@ -188,74 +194,63 @@ test "whatever moves were made, a killed browser opens where it was" (
   at_first: Saved,
 ) {
   set_time_limit(120s)
-  on_disk: Text? = match at_first {
+  on_disk: Game? = match at_first {
     :nothing => none
-    :nearly_finished => saved_game(29)
-    :finished => saved_game(30)
+    :nearly_finished => game_after(29)
+    :finished => game_after(30)
   }
 
-  tab = open_blank_tab()
-  tab.store(:local, "game", on_disk)
-  tab.visit("/")
+  tab = open_old_save(on_disk)
   for move in moves { make(tab, move) }
   left = tab.screen()
   tab.close()
-
-  reopened = open_blank_tab()
-  reopened.store(:local, "game", on_disk)
-  reopened.visit("/")
-  expect reopened.screen() == left
-}
-
-fn open_old_save(text: Str) -> BrowserTab {
-  tab = open_blank_tab()
-  tab.store(:local, "game", text)
-  tab.visit("/")
-  tab
+  expect open_old_save(on_disk).screen() == left
 }
 
 test "a game that an earlier release saved opens as it was, and opening it saves nothing" {
-  text = saved_game(each(5, 30, 35))
-  tab = open_old_save(text)
-  expect tab.stored(:local, "game") == text and tab.stored(:unsent, "game") is none
+  game = game_after(each(5, 30, 35))
+  tab = open_old_save(game)
+  expect old_text(tab) == json.encode(game) and saved_text(tab) is none
 
   other = open_tab("/", browser: "other")
-  other.store(:unsent, "game", text)
+  save(other, game)
   expect tab.screen() == other.screen() and not tab.is_visible("Test my eyes")
 }
 
 test "the first move carries an old save over, in every tab, and leaves no copy of it" {
-  first = open_old_save(saved_game(5))
+  first = open_old_save(game_after(5))
   second = open_tab("/")
   player.guess(first, 50)
-  expect second.is_visible("Chart 7 of 30") and second.stored(:local, "game") is none
+  expect second.is_visible("Chart 7 of 30") and old_text(second) is none
   player.guess(second, 50)
-  expect first.is_visible("Chart 8 of 30") and first.stored(:unsent, "game") == saved_game(7)
+  expect first.is_visible("Chart 8 of 30")
+  expect_saved(first, game_after(7))
 }
 
 test "until its first move, a tab follows one that's still on an earlier release" {
-  tab = open_old_save(saved_game(5))
+  tab = open_old_save(game_after(5))
   tab.type("Your guess", "77")
-  tab.store(:local, "game", saved_game(6))
+  save_as_old(tab, game_after(6))
   expect tab.is_visible("Chart 7 of 30") and tab.value("Your guess") == ""
   player.guess(tab, 50)
-  expect tab.stored(:unsent, "game") == saved_game(7)
+  expect_saved(tab, game_after(7))
 }
 
 test "an old save is kept until a move has really been saved" {
-  tab = open_old_save(saved_game(5))
+  tab = open_old_save(game_after(5))
   tab.set_storage_full(true)
   player.guess(tab, 50)
-  expect tab.is_visible("Chart 7 of 30") and tab.stored(:local, "game") == saved_game(5)
+  expect tab.is_visible("Chart 7 of 30") and old_text(tab) == json.encode(game_after(5))
   expect tab.is_visible("Your changes couldn't be saved on this device.")
 
   tab.set_storage_full(false)
   player.guess(tab, 50)
-  expect tab.stored(:unsent, "game") == saved_game(7) and tab.stored(:local, "game") is none
+  expect_saved(tab, game_after(7))
+  expect old_text(tab) is none
 }
 
 test "a game that comes back after a kill takes the place of the old save" {
-  tab = open_old_save(saved_game(30))
-  tab.store(:unsent, "game", json.encode(Game(0)))
-  expect tab.is_visible("Test my eyes") and tab.stored(:local, "game") is none
+  tab = open_old_save(game_after(30))
+  save(tab, Game(0))
+  expect tab.is_visible("Test my eyes") and old_text(tab) is none
 }

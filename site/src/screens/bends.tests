@@ -1,9 +1,10 @@
 // Whether a bend is steady, which "Through your eyes" and "Try my own numbers" both say.
-import json
-import test_tabs { BrowserTab, css, open_tab, role }
+import test_tabs { BrowserTab, css, role }
+import ../deck
 import ../forms { Form }
-import ../game { Game, Position }
-import ../player { enter_numbers, finish_steady_but, first_ratios, strike, text_of }
+import ../game { Position }
+import ../helpers { played }
+import ../player { enter_numbers, finish_steady_but, first_ratios, open_game, strike, text_of }
 
 with test_tabs
 
@@ -59,16 +60,12 @@ test "whatever was guessed and struck, both screens agree on each form's bend" (
   strikes: [Position; 2],
 ) {
   set_time_limit(120s)
-  var game = Game(11)
-  for position, offset in noise {
-    question = game.question_at(position)
-    game.play()
-    game.answer(position, (question.ratio + leans[Int(question.form)] + offset / 2).clamp(0, 100))
-  }
+  questions = deck.deal(11, 0)
+  guesses = List.filled_by(30, at => {
+    (questions[at].ratio + leans[Int(questions[at].form)] + noise[at] / 2).clamp(0, 100)
+  })
 
-  for position in strikes { game.strike(position) }
-  tab = open_tab("/")
-  tab.store(:unsent, "game", json.encode(game))
+  tab = open_game(played(11, guesses, struck: strikes.map(it => Int(it))))
   steady_forms = Form.all.filter(form => {
     tab.click(role(:tab, form.title))
     text_of(tab, ".explanation h3").ends_with("to you than they are.")

@@ -1,5 +1,6 @@
 import test_tabs { css, role }
-import ../player { finish_known_game, flawed_eye, play_set, start_known_game, text_of }
+import ../helpers { played }
+import ../player { finish_known_game, flawed_eye, open_game, play_set, start_known_game, text_of }
 import ../ruler { marked_ratio, number, numbers, percentages, sizes }
 
 with test_tabs
@@ -75,9 +76,7 @@ test "guessing 0 or 100 every time still draws every form" {
 // Guessing zero shrinks the other slices, and in this game that leaves the larger with most of the
 // pie.
 test "a redrawn slice can be more than half the pie" {
-  tab = start_known_game()
-  zeros = List.filled(30, "0").join(",")
-  tab.store(:unsent, "game", "\{\"seed\":2,\"guesses\":[{zeros}],\"is_playing\":false}")
+  tab = open_game(played(2, List.filled(30, 0)))
   tab.click(role(:tab, "Pie slices"))
   expect sizes(tab, ".seen .chart", ".mark").any(angle => angle > 180.0)
 }

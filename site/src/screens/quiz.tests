@@ -2,7 +2,7 @@ import json
 import test_tabs { css, open_blank_tab, open_tab }
 import ../forms { Form }
 import ../game { Game, Guess }
-import ../player { guess, start, start_known_game, text_of }
+import ../player { guess, just_started, save, saved_text, start, start_known_game, text_of }
 import ../ruler
 
 with test_tabs
@@ -153,7 +153,7 @@ test "whatever she does, each chart keeps the last guess that was sent for it" (
     expect text_of(tab, ".count") == "Chart {at + 1} of 30"
     expect tab.value("Your guess") == if at < sent.size { "{sent[at]}" } else { "" }
     expect tab.count(css(".answered")) == sent.size
-    saved = json.decode<Game>(tab.stored(:unsent, "game") else "")
+    saved = json.decode<Game>(saved_text(tab) else "")
     expect saved.seed == 7 and saved.guesses == sent
   }
 }
@@ -180,8 +180,7 @@ test "a guess that's half made in one tab is dropped when another tab moves on" 
 
 test "a guess doesn't land on a game that another tab has just started" {
   tab = start()
-  other_game = `{"seed":1,"guesses":[],"is_playing":true}`
-  tab.store(:unsent, "game", other_game, is_heard: false)
+  save(tab, just_started(1), is_heard: false)
   guess(tab, 10)
   expect tab.is_visible("Chart 1 of 30")
 }

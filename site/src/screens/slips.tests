@@ -1,10 +1,11 @@
 // Striking out a slip, which reaches every part of the results.
-import json
 import test_tabs { BrowserTab, css, open_tab, role }
 import ../forms { Form }
 import ../game { Game }
+import ../helpers { fifties, played }
 import ../player {
-  count_again, enter_numbers, finish_steady_but, finish_too_high, guess, play_set, strike, text_of,
+  count_again, enter_numbers, expect_saved, finish_steady_but, finish_too_high, guess, open_game,
+  play_set, save, strike, text_of,
 }
 import ../ruler
 
@@ -228,54 +229,37 @@ test "another tab follows a strike, even in a chart that it has open" {
   expect text_of(first, "dialog > .row button") == "Close | Strike out as a slip"
 }
 
-// A game whose guesses are all 50, as another tab would save it.
-fn saved_game(seed: u32, sets: Int, struck: [Int]) -> Text {
-  var game = Game(seed)
-  for position in 0..30 * sets {
-    game.play()
-    game.answer(position, 50)
-  }
-
-  for position in struck { game.strike(position) }
-  json.encode(game)
-}
-
 // The first chart of seed 7.
 const first_guess = "Aligned bars at 19%: you guessed 50%"
 
-fn open_game(saved: Str) -> BrowserTab {
-  tab = open_tab("/")
-  tab.store(:unsent, "game", saved)
-  tab
-}
-
 test "a tab that has fallen behind keeps another's strike and guesses, and never makes a third strike" {
   (meanwhile, expected) = each(([5], [5, 0]), ([0], [0]), ([5, 35], [5, 35]))
-  tab = open_game(saved_game(7, 1, []))
+  tab = open_game(played(7, fifties(30)))
   tab.click(first_guess)
-  tab.store(:unsent, "game", saved_game(7, 2, meanwhile), is_heard: false)
+  save(tab, played(7, fifties(60), struck: meanwhile), is_heard: false)
   tab.click("Strike out as a slip")
-  expect tab.stored(:unsent, "game") == saved_game(7, 2, expected)
+  expect_saved(tab, played(7, fifties(60), struck: expected))
   expect tab.count(css(".struck")) == expected.size and tab.count(css(".guess")) == 60
   expect tab.is_visible(at_most_two) == not expected.has(0)
 }
 
 test "a tab that has fallen behind changes no strike in a game that has replaced its own" {
   is_struck = each(false, true)
-  other_game = each(saved_game(8, 1, if is_struck { [0] } else { [] }), saved_game(0, 0, []))
-  tab = open_game(saved_game(7, 1, if is_struck { [0] } else { [] }))
+  struck: List<Int> = if is_struck { [0] } else { [] }
+  other_game = each(played(8, fifties(30), struck: struck), Game(0))
+  tab = open_game(played(7, fifties(30), struck: struck))
   tab.click(if is_struck { "{first_guess}, struck out" } else { first_guess })
-  tab.store(:unsent, "game", other_game, is_heard: false)
+  save(tab, other_game, is_heard: false)
   tab.click(if is_struck { "Count it again" } else { "Strike out as a slip" })
-  expect tab.stored(:unsent, "game") == other_game
+  expect_saved(tab, other_game)
   expect tab.screen() == open_tab("/").screen()
 }
 
 test "an open chart closes when its game is replaced, so its offer can't land on the new one" {
-  tab = open_game(saved_game(7, 1, []))
+  tab = open_game(played(7, fifties(30)))
   tab.click(first_guess)
   expect tab.count(role(:dialog)) == 1
-  tab.store(:unsent, "game", saved_game(8, 1, []))
+  save(tab, played(8, fifties(30)))
   expect tab.count(role(:dialog)) == 0
 }
 

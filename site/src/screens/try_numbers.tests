@@ -2,7 +2,7 @@ import test_tabs { BrowserTab, css, open_tab }
 import ../forms { Form }
 import ../helpers { budget, lines_for }
 import ../player {
-  finish_known_game, finish_too_high, guess, start_known_game, text_of, enter_numbers,
+  enter_numbers, finish_known_game, finish_too_high, guess, saved_text, start_known_game, text_of,
 }
 import ../ruler
 
@@ -141,9 +141,9 @@ test "her numbers change nothing in a game, even one that's being played in anot
   enter_numbers(trying, budget)
   playing = start_known_game()
   for at in 0..5 {
-    (saved, shown) = (playing.stored(:unsent, "game"), playing.screen())
+    (saved, shown) = (saved_text(playing), playing.screen())
     trying.type("Your numbers", "A: {at}\nB: 7")
-    expect playing.stored(:unsent, "game") == saved and playing.screen() == shown
+    expect saved_text(playing) == saved and playing.screen() == shown
     guess(playing, 50)
     expect trying.value("Your numbers") == "A: {at}\nB: 7"
   }
