@@ -1,11 +1,7 @@
-import ./forms { Form }
-import ./score { Score }
+import ./helpers { ranking_for }
 
-// Each pair is an error and its scatter, for the forms in their usual order.
 fn advice_for(pairs: [(Int, Int)], text: Str) -> Text {
-  scores =
-    List.filled_by(5, at => Score { form: Form.all[at], error: pairs[at].0, scatter: pairs[at].1 })
-  in_words(ranking.rank(scores), numbers.parse(text))
+  in_words(ranking_for(pairs), numbers.parse(text))
 }
 
 test "the advice names all that the favored form is clearly ahead of, in the ranking's order" {

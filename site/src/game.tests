@@ -1,4 +1,4 @@
-import ./helpers { played }
+import ./helpers { known_seed, played }
 
 // Each guess is its own position, so that it can be told from the others.
 fn after_guessing(count: Int) -> Game { played(5, List.filled_by(count, position => position)) }
@@ -101,7 +101,7 @@ test "a guess is a whole number from 0 to 100" {
 
 // If this fails, games that people have saved would be scored against other charts.
 test "a seed gives the charts that it always has" {
-  game = Game(7)
+  game = Game(known_seed)
   expect List.filled_by(5, at => game.question_at(at).ratio) == [19, 79, 54, 37, 79]
   expect game.ledger_for(0, game.question_at(0)).amounts == [510, 190, 710, 700, 420, 1000]
   expect game.ledger_for(89, game.question_at(89))

@@ -1,6 +1,19 @@
 import ./deck { Question }
 import ./forms { Form }
 import ./game { Answer, Game, Guess }
+import ./ranking { Standing }
+import ./score { Score }
+
+// The tests' figures were worked out by hand for the ratios of two games.
+//
+// The known game is for tests that need particular charts, since game.tests pins the order of all
+// 90 of them. Its first set has the ratios 19, 37, 38, 54, 79 and 87.
+pub const known_seed: u32 = 7
+
+// The example game is for tests that list a player's misses, ratio by ratio. The owner's examples
+// use it, and so do the figures for luck in README.md.
+pub const example_seed: u32 = 11
+pub const first_ratios = [13, 30, 45, 55, 77, 91]
 
 // Answers the chart that's waiting, and begins the next set first if need be.
 pub fn send(edit game: Game, percent: Guess) {
@@ -22,6 +35,15 @@ pub fn fifties(count: Int) -> List<Int> { List.filled(count, 50) }
 // Each pair is a true ratio and the guess at it.
 pub fn answers_for(form: Form, pairs: [(Int, Int)]) -> List<Answer> {
   pairs.map(((ratio, guess)) => Answer { position: 0, question: Question { form, ratio }, guess })
+}
+
+// Each pair is an error and its scatter, in tenths. They go to the forms in their usual order.
+pub fn ranking_for(pairs: [(Int, Int)]) -> List<Standing> {
+  ranking.rank(List.filled_by(pairs.size, at => Score {
+    form: Form.all[at],
+    error: pairs[at].0,
+    scatter: pairs[at].1,
+  }))
 }
 
 pub const budget = """

@@ -1,7 +1,7 @@
 import random
 import ./deck { Ratio }
 import ./game { Guess }
-import ./helpers { answers_for }
+import ./helpers { answers_for, example_seed }
 
 fn eye_for(pairs: [(Int, Int)]) -> Eye { fit(answers_for(:balloons, pairs)) }
 
@@ -115,9 +115,12 @@ test "a single miss of one point isn't exact" {
   expect eye_for([(20, 20), (40, 41), (60, 60), (80, 80)]).lean == :unsteady
 }
 
-// The ratios of seed 11's first few sets, with the lowest first.
+// The ratios of the example game's first few sets, with the lowest first.
 fn ratios_of(sets: Int) -> List<Int> {
-  deck.deal_sets(11, sets).filter(it => it.form == :aligned).map(it => Int(it.ratio)).sorted()
+  deck.deal_sets(example_seed, sets)
+    .filter(it => it.form == :aligned)
+    .map(it => Int(it.ratio))
+    .sorted()
 }
 
 // The guesses of a player who sees this power, and has normal noise of 6 points.

@@ -3,6 +3,7 @@ import json
 import test_tabs { BrowserTab, css, open_tab }
 import ./forms { Form }
 import ./game { Game }
+import ./helpers { example_seed, first_ratios, known_seed }
 import ./ruler
 
 // Writes the save as another tab would, or clears it. A tab that's frozen doesn't hear of that.
@@ -44,24 +45,23 @@ pub fn guess(tab: BrowserTab, percent: Int) {
 
 pub fn text_of(tab: BrowserTab, selector: Str) -> Text { tab.texts(css(selector)).join(" | ") }
 
-// Answers a set. `eye` is given the name of each chart's form, and the ratio that's drawn in it.
-pub fn play_set(tab: BrowserTab, eye: fn(Str, Int) -> Int) {
+// Answers a set. `eye` is given each chart's form, and the ratio that's drawn in it.
+pub fn play_set(tab: BrowserTab, eye: fn(Form, Int) -> Int) {
   for _ in 0..30 {
     guess(tab, eye(ruler.form_of(tab, ".chart"), ruler.marked_ratio(tab, ".chart")))
   }
 }
 
-// Starts the game whose first set has the ratios 19, 37, 38, 54, 79 and 87.
-pub fn start_known_game() -> BrowserTab { open_game(just_started(7)) }
+pub fn start_known_game() -> BrowserTab { open_game(just_started(known_seed)) }
 
 // This player compares balloons by their widths, and has a smaller fault with each other form.
-pub fn flawed_eye(form: Str, ratio: Int) -> Int {
+pub fn flawed_eye(form: Form, ratio: Int) -> Int {
   match form {
-    "aligned" => if ratio < 50 { ratio + 2 } else { ratio }
-    "stacked" => if ratio < 50 { ratio - 6 } else { ratio - 2 }
-    "slices" => if ratio < 50 { ratio - 3 } else { ratio + 7 }
-    "balloons" => (10.0 * F64(ratio).sqrt()).round().to_int_clamped()
-    else => ratio - 10
+    :aligned => if ratio < 50 { ratio + 2 } else { ratio }
+    :stacked => if ratio < 50 { ratio - 6 } else { ratio - 2 }
+    :slices => if ratio < 50 { ratio - 3 } else { ratio + 7 }
+    :balloons => (10.0 * F64(ratio).sqrt()).round().to_int_clamped()
+    :shades => ratio - 10
   }
 }
 
@@ -71,24 +71,21 @@ pub fn finish_known_game() -> BrowserTab {
   tab
 }
 
-pub const first_ratios = [13, 30, 45, 55, 77, 91]
+fn index_of(ratio: Int) -> Int {
+  first_ratios.find(ratio) else panic("the example game's first set has no such ratio")
+}
 
-// Finishes the game of seed 11. Each form, in the usual order, has a list of how many points too
+// Finishes the example game. Each form, in the usual order, has a list of how many points too
 // high its guesses are, from the smallest ratio to the largest.
 pub fn finish_too_high(points: [[Int; 6]; 5]) -> BrowserTab {
-  tab = open_game(just_started(11))
-  play_set(tab, (name, ratio) => {
-    form = Form.from_name(name) else panic("there's no such form")
-    at = first_ratios.find(ratio) else panic("seed 11 has no such ratio")
-    ratio + points[Int(form)][at]
-  })
-
+  tab = open_game(just_started(example_seed))
+  play_set(tab, (form, ratio) => ratio + points[Int(form)][index_of(ratio)])
   tab
 }
 
-// Each form's misses are all one size. They're too high at 13, 45 and 77, and too low at the
-// others.
-const steady = [
+// Each form's misses are all one size, so it has no scatter. They go up and down by turns, so it
+// has no steady bend either.
+const zigzag = [
   [2, -2, 2, -2, 2, -2],
   [4, -4, 4, -4, 4, -4],
   [6, -6, 6, -6, 6, -6],
@@ -96,14 +93,10 @@ const steady = [
   [12, -12, 12, -12, 12, -12],
 ]
 
-// Finishes the steady game with some other guesses, each given with its form and ratio.
-pub fn finish_steady_but(slips: [(Form, Int, Int)]) -> BrowserTab {
-  var points = steady
-  for (form, ratio, percent) in slips {
-    at = first_ratios.find(ratio) else panic("seed 11 has no such ratio")
-    points[Int(form)][at] = percent - ratio
-  }
-
+// Finishes the zigzag game with some other guesses, each given with its form and ratio.
+pub fn finish_zigzag_but(slips: [(Form, Int, Int)]) -> BrowserTab {
+  var points = zigzag
+  for (form, ratio, percent) in slips { points[Int(form)][index_of(ratio)] = percent - ratio }
   finish_too_high(points)
 }
 

@@ -1,15 +1,8 @@
 import ./game { Guess, Position }
-import ./helpers { played }
+import ./helpers { played, ranking_for }
 
-// Each pair is an error and its scatter. They go to the forms in their usual order.
 fn places(pairs: [(Int, Int)]) -> List<(Form, Int)> {
-  scores = List.filled_by(pairs.size, at => Score {
-    form: Form.all[at],
-    error: pairs[at].0,
-    scatter: pairs[at].1,
-  })
-
-  rank(scores).map(standing => (standing.score.form, standing.place))
+  ranking_for(pairs).map(standing => (standing.score.form, standing.place))
 }
 
 test "clear gaps give each form its own place, with the least error first" {

@@ -1,5 +1,6 @@
 // Measures the charts from their SVG alone, without asking the code that drew them.
 import test_tabs { BrowserTab, css }
+import ./forms { Form }
 
 pub fn number(tab: BrowserTab, selector: Str, attribute: Str) -> F64 {
   numbers(tab, selector, attribute)[0]
@@ -11,9 +12,10 @@ pub fn numbers(tab: BrowserTab, selector: Str, attribute: Str) -> List<F64> {
   spaced.words().list().filter_map(word => word.to_float())
 }
 
-pub fn form_of(tab: BrowserTab, chart: Str) -> Text {
+pub fn form_of(tab: BrowserTab, chart: Str) -> Form {
   classes = tab.attribute(css(chart), "class") else panic("there's no chart")
-  classes.words().list().filter_map(word => word.strip_prefix("form-"))[0]
+  name = classes.words().list().filter_map(word => word.strip_prefix("form-"))[0]
+  Form.from_name(name) else panic("there's no such form")
 }
 
 // The size of each mark that the selector picks, by whatever its form uses to show an amount.
@@ -32,12 +34,12 @@ pub fn own_sizes(tab: BrowserTab, chart: Str) -> List<F64> {
 
 pub fn own_value(chart: Str, at: Int) -> Text { "{chart} :nth-child({at + 1} of .value)" }
 
-fn size_of(tab: BrowserTab, form: Str, mark: Str) -> F64 {
+fn size_of(tab: BrowserTab, form: Form, mark: Str) -> F64 {
   match form {
-    "slices" => slice_angle(numbers(tab, mark, "d"))
-    "balloons" => numbers(tab, mark, "transform")[2].powi(2)
-    "shades" => 100.0 - number(tab, mark, "fill")
-    else => number(tab, mark, "height")
+    :slices => slice_angle(numbers(tab, mark, "d"))
+    :balloons => numbers(tab, mark, "transform")[2].powi(2)
+    :shades => 100.0 - number(tab, mark, "fill")
+    :aligned | :stacked => number(tab, mark, "height")
   }
 }
 

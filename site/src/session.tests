@@ -1,7 +1,7 @@
 import json
 import test_tabs { BrowserTab, css, open_blank_tab, open_tab }
 import ./game { Guess }
-import ./helpers { fifties, played, send }
+import ./helpers { fifties, known_seed, played, send }
 import ./player { expect_saved, open_game, save, save_text, saved_text, start }
 
 with test_tabs
@@ -143,7 +143,7 @@ test "whatever happens meanwhile, accepting erases the game that was asked about
 }
 
 // A game with this many guesses. If they finish a set, the first is struck.
-fn game_after(count: Int) -> Game { played(7, fifties(count), struck: [0]) }
+fn game_after(count: Int) -> Game { played(known_seed, fifties(count), struck: [0]) }
 
 // Earlier releases saved the game here.
 fn save_as_old(tab: BrowserTab, game: Game?) {

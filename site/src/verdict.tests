@@ -1,20 +1,10 @@
 import random
 import ./deck
 import ./forms { Form }
-import ./helpers { answers_for }
-import ./score { Score }
+import ./helpers { answers_for, example_seed, ranking_for }
 
 // The errors go to the forms in their usual order, and each has a scatter of 0.6 points.
-fn ranked(errors: [Int]) -> List<Standing> { scattered(errors.map(error => (error, 6))) }
-
-// Each pair is an error and its scatter.
-fn scattered(pairs: [(Int, Int)]) -> List<Standing> {
-  ranking.rank(List.filled_by(5, at => Score {
-    form: Form.all[at],
-    error: pairs[at].0,
-    scatter: pairs[at].1,
-  }))
-}
+fn ranked(errors: [Int]) -> List<Standing> { ranking_for(errors.map(error => (error, 6))) }
 
 test "the headline names every form that shares the place that it speaks of" {
   expect headline(ranked([10, 10, 10, 90, 10])) == "Balloons fool you most."
@@ -41,7 +31,7 @@ expect summary(ranked([30, 30, 30, 30, 30]))
 // The gap is 4.0 points, so it takes both scatters to tell, and either one alone would mislead.
 test "within a shared place, the words go by twice both forms' scatter" {
   (better, worse, is_clear) = each((1, 19, false), (19, 1, false), (1, 18, true), (18, 1, true))
-  standings = scattered([(10, better), (20, 50), (20, 50), (20, 50), (50, worse)])
+  standings = ranking_for([(10, better), (20, 50), (20, 50), (20, 50), (50, worse)])
   if is_clear {
     expect headline(standings) == "You read aligned bars better than shades."
     expect comparison(standings, standings[0]) == "Clearly ahead of shades"
@@ -59,7 +49,7 @@ test "a better place is enough, but a lower place that's shared takes twice the 
 }
 
 test "the headline passes over a first form that's clearly ahead of none" {
-  standings = scattered([(10, 40), (20, 1), (30, 1), (40, 1), (50, 40)])
+  standings = ranking_for([(10, 40), (20, 1), (30, 1), (40, 1), (50, 40)])
   expect headline(standings) == "You read stacked bars better than balloons."
 }
 
@@ -76,7 +66,7 @@ test "the words set two forms apart if one is clearly ahead, and never otherwise
   pairs: [(Tenths, Tenths); 5],
 ) {
   scores = pairs.map(((error, scatter)) => (3 * error, scatter / 2))
-  standings = scattered(scores)
+  standings = ranking_for(scores)
   places = standings.sorted_by(it => Int(it.score.form)).map(it => it.place)
   clear_of = Form.all.map(a => Form.all.filter(b => {
     (upper, lower) = (scores[Int(a)], scores[Int(b)])
@@ -137,7 +127,7 @@ test "only a player with no error in any form is told that nothing fools her" {
 test "luck alone sets forms apart in about 15% of games" {
   set_time_limit(120s)
   var rng = random.new(1), set_apart = 0, placed_apart = 0
-  ratios = deck.deal(11, 0).filter(it => it.form == :aligned).map(it => it.ratio)
+  ratios = deck.deal(example_seed, 0).filter(it => it.form == :aligned).map(it => it.ratio)
   for _ in 0..10_000 {
     standings = ranking.of_answers(Form.all.flat_map(form => answers_for(form, ratios.map(ratio => {
       (ratio, (F64(ratio) + 6.0 * rng.normal()).round().to_int_clamped(0, 100))

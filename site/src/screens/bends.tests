@@ -3,14 +3,14 @@ import test_tabs { BrowserTab, css, role }
 import ../deck
 import ../forms { Form }
 import ../game { Position }
-import ../helpers { played }
-import ../player { enter_numbers, finish_steady_but, first_ratios, open_game, strike, text_of }
+import ../helpers { example_seed, first_ratios, played }
+import ../player { enter_numbers, finish_zigzag_but, open_game, strike, text_of }
 
 with test_tabs
 
-// Finishes the steady game with these guesses for aligned bars, and shows them through her eyes.
+// Finishes the zigzag game with these guesses for aligned bars, and shows them through her eyes.
 fn finish_with_aligned(guesses: [Int; 6]) -> BrowserTab {
-  tab = finish_steady_but(List.filled_by(6, at => (Form.aligned, first_ratios[at], guesses[at])))
+  tab = finish_zigzag_but(List.filled_by(6, at => (Form.aligned, first_ratios[at], guesses[at])))
   tab.click(role(:tab, "Aligned bars"))
   tab
 }
@@ -60,12 +60,12 @@ test "whatever was guessed and struck, both screens agree on each form's bend" (
   strikes: [Position; 2],
 ) {
   set_time_limit(120s)
-  questions = deck.deal(11, 0)
+  questions = deck.deal(example_seed, 0)
   guesses = List.filled_by(30, at => {
     (questions[at].ratio + leans[Int(questions[at].form)] + noise[at] / 2).clamp(0, 100)
   })
 
-  tab = open_game(played(11, guesses, struck: strikes.map(it => Int(it))))
+  tab = open_game(played(example_seed, guesses, struck: strikes.map(it => Int(it))))
   steady_forms = Form.all.filter(form => {
     tab.click(role(:tab, form.title))
     text_of(tab, ".explanation h3").ends_with("to you than they are.")

@@ -109,7 +109,7 @@ test "the curve is fitted to every set's guesses" {
   tab = start_known_game()
   play_set(tab, (_, ratio) => ratio)
   tab.click("Sharpen it with 30 more charts")
-  play_set(tab, (_, ratio) => flawed_eye("balloons", ratio))
+  play_set(tab, (_, ratio) => flawed_eye(:balloons, ratio))
   expect text_of(tab, ".power b") == "0.72"
   expect text_of(tab, ".example")
     == "In this chart the truth was 24%, and you guessed 49%. The curve fitted to all 12 of your guesses puts it at 36%."

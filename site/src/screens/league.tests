@@ -75,7 +75,7 @@ test "misses of over 50 points get an axis that ticks in 20s" {
 // One miss of 2 in six is an average of 0.33, and a standard error of 0.33, which is rounded up.
 test "a whisker that's longer than its bar stops at zero" {
   tab = start_known_game()
-  play_set(tab, (form, ratio) => if form == "shades" and ratio == 19 { 21 } else { ratio })
+  play_set(tab, (form, ratio) => if form == :shades and ratio == 19 { 21 } else { ratio })
   expect text_of(tab, "li:last-child .error") == "0.3 ± 0.4"
   expect tab.attribute(css("li:last-child .whisker"), "x1") == "0%"
   expect text_of(tab, "h1") == "It’s too close to call." and tab.count(css(".form p")) == 0
@@ -85,11 +85,11 @@ test "a whisker that's longer than its bar stops at zero" {
 test "one slip doesn't make clear differences too close to call" {
   tab = start_known_game()
   play_set(tab, (form, ratio) => match form {
-    "aligned" => ratio + 1
-    "stacked" => ratio + 5
-    "slices" => ratio - 8
-    "shades" => ratio - 11
-    else => if ratio == 87 { 8 } else { ratio }
+    :aligned => ratio + 1
+    :stacked => ratio + 5
+    :slices => ratio - 8
+    :shades => ratio - 11
+    :balloons => if ratio == 87 { 8 } else { ratio }
   })
 
   expect text_of(tab, ".error") == "1.0 ± 0.0 | 5.0 ± 0.0 | 8.0 ± 0.0 | 11.0 ± 0.0 | 13.2 ± 13.2"
@@ -97,12 +97,12 @@ test "one slip doesn't make clear differences too close to call" {
   expect text_of(tab, "h1") == "You read aligned bars better than shades."
 }
 
-const steady = [2, 2, 2, 2, 2, 2]
+const always_two = [2, 2, 2, 2, 2, 2]
 const uneven = [2, 2, 2, 4, 4, 4]
 const one_wild = [30, 0, 0, 0, 0, 0]
 
 test "within a shared place, a gap of exactly twice the scatter isn't clear, as the note says" {
-  tab = finish_too_high([steady, uneven, uneven, uneven, one_wild])
+  tab = finish_too_high([always_two, uneven, uneven, uneven, one_wild])
   expect text_of(tab, ".error") == "2.0 ± 0.0 | 3.0 ± 0.5 | 3.0 ± 0.5 | 3.0 ± 0.5 | 5.0 ± 5.0"
   expect tab.texts(css(".place")) == List.filled(5, "=1")
   expect text_of(tab, "h1") == "It’s too close to call." and tab.count(css(".form p")) == 0
@@ -112,7 +112,7 @@ test "within a shared place, a gap of exactly twice the scatter isn't clear, as 
 }
 
 test "within a shared place, a gap of just over twice the scatter is clear" {
-  tab = finish_too_high([steady, uneven, [2, 2, 3, 4, 4, 4], uneven, one_wild])
+  tab = finish_too_high([always_two, uneven, [2, 2, 3, 4, 4, 4], uneven, one_wild])
   expect text_of(tab, ".error") == "2.0 ± 0.0 | 3.0 ± 0.5 | 3.0 ± 0.5 | 3.2 ± 0.5 | 5.0 ± 5.0"
   expect tab.texts(css(".place")) == List.filled(5, "=1")
   expect text_of(tab, "h1") == "You read aligned bars better than pie slices."
@@ -121,7 +121,7 @@ test "within a shared place, a gap of just over twice the scatter is clear" {
 }
 
 test "a better place is clear, though the gap is only twice the scatter" {
-  tab = finish_too_high([steady, uneven, uneven, uneven, uneven])
+  tab = finish_too_high([always_two, uneven, uneven, uneven, uneven])
   expect text_of(tab, ".place") == "1 | =2 | =2 | =2 | =2"
   expect text_of(tab, "h1") == "You read aligned bars best."
   expect text_of(tab, "li .form > *")
@@ -134,7 +134,7 @@ test "a better place is clear, though the gap is only twice the scatter" {
 
 test "when all five share a place, the page and the copy both say what's clear" {
   tab = finish_too_high([
-    steady,
+    always_two,
     [3, 3, 3, 5, 5, 5],
     [5, 5, 5, 7, 7, 7],
     [7, 7, 7, 9, 9, 9],

@@ -2,6 +2,7 @@ import json
 import test_tabs { css, open_blank_tab, open_tab }
 import ../forms { Form }
 import ../game { Game, Guess }
+import ../helpers { known_seed }
 import ../player { guess, just_started, save, saved_text, start, start_known_game, text_of }
 import ../ruler
 
@@ -9,7 +10,7 @@ with test_tabs
 
 test "as they're drawn, all five forms ask about the same six ratios" {
   tab = start()
-  var drawn = Map<Text, List<Int>>()
+  var drawn = Map<Form, List<Int>>()
   for _ in 0..30 {
     drawn.get_or_insert(ruler.form_of(tab, ".chart"), []).push(ruler.marked_ratio(tab, ".chart"))
     guess(tab, 50)
@@ -45,14 +46,14 @@ test "on a phone, the question is as tall with long names as with short ones" {
 
 test "the player is told that balloons go by area, and that white is zero" {
   tab = start()
-  var hints = Map<Text, Text>()
+  var hints = Map<Form, Text>()
   for _ in 0..5 {
     hints[ruler.form_of(tab, ".chart")] = text_of(tab, "hgroup p")
     guess(tab, 50)
   }
 
-  expect hints.get("balloons") == "Compare their areas, not their widths."
-  expect hints.get("shades") == "Compare how dark they are. White is zero."
+  expect hints.get(:balloons) == "Compare their areas, not their widths."
+  expect hints.get(:shades) == "Compare how dark they are. White is zero."
 }
 
 test "the slider, the field and the chart's tag agree, and start empty for each chart" {
@@ -154,7 +155,7 @@ test "whatever she does, each chart keeps the last guess that was sent for it" (
     expect tab.value("Your guess") == if at < sent.size { "{sent[at]}" } else { "" }
     expect tab.count(css(".answered")) == sent.size
     saved = json.decode<Game>(saved_text(tab) else "")
-    expect saved.seed == 7 and saved.guesses == sent
+    expect saved.seed == known_seed and saved.guesses == sent
   }
 }
 
@@ -224,7 +225,7 @@ test "no words or labels give a chart's answer away" {
     expect Set.of(numbers) == Set.of<Text>(["{count}", "30", "0", "100"])
     expect tab.count(css(".quiz :is(title, desc, [title])")) == 0
 
-    form = Form.from_name(ruler.form_of(tab, ".chart")) else panic("there's no such form")
+    form = ruler.form_of(tab, ".chart")
     (smaller, larger) = (text_of(tab, "h1 .smaller"), text_of(tab, "h1 .larger"))
     expect tab.name_of(css(".chart")) == "{form.title}, with {smaller} and {larger} marked"
     guess(tab, 50)

@@ -28,7 +28,7 @@ test "a guess opens the chart that it was made from" {
   expect tab.count(role(:dialog)) == 0
 
   tab.click("Shades at 54%: you guessed 44%")
-  expect ruler.form_of(tab, "dialog .chart") == "shades"
+  expect ruler.form_of(tab, "dialog .chart") == :shades
   expect ruler.marked_ratio(tab, "dialog .chart") == 54
   tab.press("escape")
   expect tab.count(role(:dialog)) == 0
@@ -45,7 +45,7 @@ test "the results show the very charts that were asked, in a later set too" {
   tab = start_known_game()
   play_set(tab, (_, _) => 100)
   tab.click("Sharpen it with 30 more charts")
-  var asked = Map<(Text, Int), (Text, List<Int>)>()
+  var asked = Map<(Form, Int), (Text, List<Int>)>()
   for _ in 0..30 {
     asked[(ruler.form_of(tab, ".chart"), ruler.marked_ratio(tab, ".chart"))] =
       drawing(tab, ".chart")
@@ -53,8 +53,7 @@ test "the results show the very charts that were asked, in a later set too" {
   }
 
   expect asked.size == 30
-  for (name, ratio), chart in asked {
-    form = Form.from_name(name) else panic("there's no such form")
+  for (form, ratio), chart in asked {
     tab.click("{form.title} at {ratio}%: you guessed 100%")
     expect drawing(tab, "dialog .chart") == chart
     expect text_of(tab, "dialog .tag.smaller") == "{ratio}%"
@@ -64,6 +63,6 @@ test "the results show the very charts that were asked, in a later set too" {
   // Always guessing 100 makes the smallest ratio the example, and that's the second set's 14%.
   for form in Form.all {
     tab.click(role(:tab, form.title))
-    expect asked.get((form.name, 14)) == drawing(tab, ".drawn .chart")
+    expect asked.get((form, 14)) == drawing(tab, ".drawn .chart")
   }
 }

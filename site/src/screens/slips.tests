@@ -2,9 +2,9 @@
 import test_tabs { BrowserTab, css, open_tab, role }
 import ../forms { Form }
 import ../game { Game }
-import ../helpers { fifties, played }
+import ../helpers { fifties, known_seed, played }
 import ../player {
-  count_again, enter_numbers, expect_saved, finish_steady_but, finish_too_high, guess, open_game,
+  count_again, enter_numbers, expect_saved, finish_zigzag_but, finish_too_high, guess, open_game,
   play_set, save, strike, text_of,
 }
 import ../ruler
@@ -17,14 +17,15 @@ const shades_at_45 = "Shades at 45%: you guessed 57%"
 const one_struck = "1 guess struck out as a slip."
 const at_most_two = "You can strike out at most two guesses."
 
-fn finish_with_the_slip() -> BrowserTab { finish_steady_but([(:aligned, 77, 7)]) }
+fn finish_with_the_slip() -> BrowserTab { finish_zigzag_but([(:aligned, 77, 7)]) }
 
 fn copy_of(tab: BrowserTab) -> Text {
   tab.click("Copy my ranking")
   tab.copied() else panic("nothing was copied")
 }
 
-fn expect_steady_ranking(tab: BrowserTab) {
+// The ranking that the zigzag game has with no slips.
+fn expect_zigzag_ranking(tab: BrowserTab) {
   expect text_of(tab, "h1") == "Shades fool you most."
   expect text_of(tab, "li h3") == "Aligned bars | Stacked bars | Pie slices | Balloons | Shades"
   expect text_of(tab, ".place") == "1 | 2 | 3 | 4 | 5"
@@ -41,7 +42,7 @@ test "a struck slip stays in the table, and counts for nothing in the ranking or
 
   strike(tab, the_slip)
   expect tab.count(role(:dialog)) == 0 and tab.is_focused("{the_slip}, struck out")
-  expect_steady_ranking(tab)
+  expect_zigzag_ranking(tab)
   expect tab.texts(css(".guess")) == guesses and text_of(tab, ".struck") == "7 −70"
   expect text_of(tab, "header .slips") == one_struck
   expect text_of(tab, ".eyebrow") == "Which chart fools you? After 30 charts:"
@@ -123,7 +124,7 @@ test "two strikes at one ratio are two strikes, and it's left out until both are
 }
 
 test "a strike in one form takes a good guess from another, whose own slip then weighs more" {
-  tab = finish_steady_but([(:aligned, 77, 7), (:slices, 30, 3)])
+  tab = finish_zigzag_but([(:aligned, 77, 7), (:slices, 30, 3)])
   strike(tab, the_slip)
   expect text_of(tab, "li h3") == "Aligned bars | Stacked bars | Balloons | Pie slices | Shades"
   expect text_of(tab, ".error") == "2.0 ± 0.0 | 4.0 ± 0.0 | 9.0 ± 0.0 | 10.2 ± 4.2 | 12.0 ± 0.0"
@@ -150,16 +151,16 @@ test "a struck guess counts for nothing in her own numbers, whatever it was" {
   expect tab.count(css(".card-aligned .gap")) == 0
 
   percent = each(0, 100)
-  other = finish_steady_but([(:aligned, 77, percent)])
+  other = finish_zigzag_but([(:aligned, 77, percent)])
   strike(other, "Aligned bars at 77%: you guessed {percent}%")
   expect own_numbers_screen(other) == shown
 }
 
 test "with two struck, another guess has no offer until one is counted again" {
-  tab = finish_steady_but([(:aligned, 77, 7), (:slices, 30, 3)])
+  tab = finish_zigzag_but([(:aligned, 77, 7), (:slices, 30, 3)])
   strike(tab, the_slip)
   strike(tab, the_three)
-  expect_steady_ranking(tab)
+  expect_zigzag_ranking(tab)
   expect text_of(tab, ".slips") == "2 guesses struck out as slips."
   expect copy_of(tab).ends_with("12.0 ± 0.0\n2 guesses struck out as slips.")
   tab.click(shades_at_45)
@@ -174,7 +175,7 @@ test "with two struck, another guess has no offer until one is counted again" {
 }
 
 test "a struck guess doesn't bend the curve, and is neither a dot nor the chart that's redrawn" {
-  tab = finish_steady_but(
+  tab = finish_zigzag_but(
     [(13, 36), (30, 5), (45, 67), (55, 74), (77, 88), (91, 95)].map(
       ((ratio, percent)) => (Form.balloons, ratio, percent)
     )
@@ -201,13 +202,12 @@ test "a strike lasts through a later set, and Start over clears it" {
   tab = finish_with_the_slip()
   strike(tab, the_slip)
   tab.click("Sharpen it with 30 more charts")
-  play_set(tab, (name, ratio) => {
-    form = Form.from_name(name) else panic("there's no such form")
+  play_set(tab, (form, ratio) => {
     miss = [2, 4, 6, 9, 12][Int(form)]
     if ratio < 50 { ratio + miss } else { ratio - miss }
   })
 
-  expect_steady_ranking(tab)
+  expect_zigzag_ranking(tab)
   expect text_of(tab, ".struck") == "7 −70" and text_of(tab, ".slips") == one_struck
 
   tab.click("Start over")
@@ -221,7 +221,7 @@ test "another tab follows a strike, even in a chart that it has open" {
   first = finish_with_the_slip()
   second = open_tab("/")
   strike(first, the_slip)
-  expect_steady_ranking(second)
+  expect_zigzag_ranking(second)
   expect second.screen() == first.screen()
 
   first.click("{the_slip}, struck out")
@@ -229,16 +229,16 @@ test "another tab follows a strike, even in a chart that it has open" {
   expect text_of(first, "dialog > .row button") == "Close | Strike out as a slip"
 }
 
-// The first chart of seed 7.
+// The known game's first chart.
 const first_guess = "Aligned bars at 19%: you guessed 50%"
 
 test "a tab that has fallen behind keeps another's strike and guesses, and never makes a third strike" {
   (meanwhile, expected) = each(([5], [5, 0]), ([0], [0]), ([5, 35], [5, 35]))
-  tab = open_game(played(7, fifties(30)))
+  tab = open_game(played(known_seed, fifties(30)))
   tab.click(first_guess)
-  save(tab, played(7, fifties(60), struck: meanwhile), is_heard: false)
+  save(tab, played(known_seed, fifties(60), struck: meanwhile), is_heard: false)
   tab.click("Strike out as a slip")
-  expect_saved(tab, played(7, fifties(60), struck: expected))
+  expect_saved(tab, played(known_seed, fifties(60), struck: expected))
   expect tab.count(css(".struck")) == expected.size and tab.count(css(".guess")) == 60
   expect tab.is_visible(at_most_two) == not expected.has(0)
 }
@@ -247,7 +247,7 @@ test "a tab that has fallen behind changes no strike in a game that has replaced
   is_struck = each(false, true)
   struck: List<Int> = if is_struck { [0] } else { [] }
   other_game = each(played(8, fifties(30), struck: struck), Game(0))
-  tab = open_game(played(7, fifties(30), struck: struck))
+  tab = open_game(played(known_seed, fifties(30), struck: struck))
   tab.click(if is_struck { "{first_guess}, struck out" } else { first_guess })
   save(tab, other_game, is_heard: false)
   tab.click(if is_struck { "Count it again" } else { "Strike out as a slip" })
@@ -256,7 +256,7 @@ test "a tab that has fallen behind changes no strike in a game that has replaced
 }
 
 test "an open chart closes when its game is replaced, so its offer can't land on the new one" {
-  tab = open_game(played(7, fifties(30)))
+  tab = open_game(played(known_seed, fifties(30)))
   tab.click(first_guess)
   expect tab.count(role(:dialog)) == 1
   save(tab, played(8, fifties(30)))
@@ -267,7 +267,7 @@ test "a strike that can't be saved still changes the results, and the page says 
   tab = finish_with_the_slip()
   tab.set_storage_full(true)
   strike(tab, the_slip)
-  expect_steady_ranking(tab)
+  expect_zigzag_ranking(tab)
   expect tab.is_visible("Your changes couldn't be saved on this device.")
 }
 
@@ -288,10 +288,10 @@ test "two strikes leave each form four guesses, and no guess at their ratios cha
   form = Form.all[each(0..5)]
   var found = List<List<Text>>()
   for (low, high) in [(0, 100), (100, 0), (13, 91)] {
-    tab = finish_steady_but(Form.all.flat_map(it => [(it, 13, low), (it, 91, high)]))
+    tab = finish_zigzag_but(Form.all.flat_map(it => [(it, 13, low), (it, 91, high)]))
     strike(tab, "{form.title} at 13%: you guessed {low}%")
     strike(tab, "{form.title} at 91%: you guessed {high}%")
-    expect_steady_ranking(tab)
+    expect_zigzag_ranking(tab)
     tab.click(role(:tab, form.title))
     expect tab.count(css(".curve circle")) == 4
     found.push(findings(tab))
