@@ -100,6 +100,8 @@ pub fn finish_zigzag_but(slips: [(Form, Int, Int)]) -> BrowserTab {
   finish_too_high(points)
 }
 
+pub fn finish_zigzag() -> BrowserTab { finish_too_high(zigzag) }
+
 // `label` is that of a guess in the table, as it is when it isn't struck.
 pub fn strike(tab: BrowserTab, label: Str) {
   tab.click(label)

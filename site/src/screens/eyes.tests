@@ -1,6 +1,8 @@
 import test_tabs { css, role }
 import ../helpers { played }
-import ../player { finish_known_game, flawed_eye, open_game, play_set, start_known_game, text_of }
+import ../player {
+  finish_known_game, finish_too_high, flawed_eye, open_game, play_set, start_known_game, text_of,
+}
 import ../ruler { marked_ratio, number, numbers, percentages, sizes }
 
 with test_tabs
@@ -61,6 +63,22 @@ test "misses that no curve explains aren't called a bend" {
   expect text_of(tab, ".explanation h3") == "With shades, no steady bend explains your misses."
   expect tab.has_text(css(".explanation"), "The curve is a loose fit")
   expect not finish_known_game().has_text(css(".explanation"), "The curve is a loose fit")
+}
+
+test "exact guesses have no bend in any form, and only balloons get a word about width" {
+  tab = finish_too_high([[0; 6]; 5])
+  power = "The curve raises each ratio to the power 1.00. A perfect eye has 1.00."
+  for form in Form.all {
+    tab.click(role(:tab, form.title))
+    expect text_of(tab, ".explanation h3")
+      == "You see {form.title.lower_ascii()} just as they’re drawn."
+    expect text_of(tab, ".power")
+      == if form == :balloons {
+        "{power} Going by width in place of area would give 0.50."
+      } else {
+        power
+      }
+  }
 }
 
 test "guessing 0 or 100 every time still draws every form" {

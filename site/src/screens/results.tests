@@ -1,5 +1,5 @@
 import test_tabs { css }
-import ../player { finish_known_game, guess, play_set, start, text_of }
+import ../player { finish_known_game, finish_zigzag, guess, play_set, start, text_of }
 
 with test_tabs
 
@@ -28,6 +28,16 @@ test "a half-played set changes nothing, gives nothing away, and can be carried 
   expect text_of(tab, "section") == before
   tab.click("Sharpen it with 23 more charts")
   expect tab.is_visible("Chart 8 of 30")
+}
+
+test "a set that's paused at its last chart has one more to offer" {
+  tab = finish_zigzag()
+  tab.click("Sharpen it with 30 more charts")
+  for _ in 0..29 { guess(tab, 50) }
+  tab.click("Pause")
+  expect text_of(tab, ".eyebrow") == "Which chart fools you? After 30 charts:"
+  tab.click("Sharpen it with 1 more chart")
+  expect tab.is_visible("Chart 30 of 30") and text_of(tab, "form .primary") == "See my ranking"
 }
 
 test "the last chart's button leads to the ranking, which takes the focus" {

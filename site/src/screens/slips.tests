@@ -4,8 +4,8 @@ import ../forms { Form }
 import ../game { Game }
 import ../helpers { fifties, known_seed, played }
 import ../player {
-  count_again, enter_numbers, expect_saved, finish_zigzag_but, finish_too_high, guess, open_game,
-  play_set, save, strike, text_of,
+  count_again, enter_numbers, expect_saved, finish_zigzag, finish_zigzag_but, finish_too_high,
+  guess, open_game, play_set, save, strike, text_of,
 }
 import ../ruler
 
@@ -215,6 +215,57 @@ test "a strike lasts through a later set, and Start over clears it" {
   tab.click("Test my eyes")
   for _ in 0..30 { guess(tab, 50) }
   expect tab.count(css(".guess")) == 30 and tab.count(css(".slips, .struck")) == 0
+}
+
+test "strikes in two sets leave out a ratio from each, though the table keeps all twelve" {
+  tab = finish_zigzag()
+  tab.click("Sharpen it with 30 more charts")
+  play_set(tab, (_, ratio) => ratio)
+  strike(tab, "Pie slices at 91%: you guessed 85%")
+  strike(tab, "Balloons at 12%: you guessed 12%")
+  expect text_of(tab, ".eyebrow") == "Which chart fools you? After 60 charts:"
+  expect tab.is_visible("The charts at 12% and 91% are left out of all five forms.")
+  expect text_of(tab, "#review") == "The same 12 ratios, five times over"
+  expect text_of(tab, "li h3") == "Aligned bars | Stacked bars | Pie slices | Balloons | Shades"
+  expect text_of(tab, ".error") == "1.0 ± 0.4 | 2.0 ± 0.7 | 3.0 ± 1.0 | 4.5 ± 1.5 | 6.0 ± 2.0"
+  expect tab.texts(css(".place")) == List.filled(5, "=1")
+  expect text_of(tab, ".example").contains("fitted to all 10 of your guesses")
+  expect copy_of(tab).contains("over 50 charts:")
+}
+
+test "striking an exact guess leaves out another form's slip at its ratio, without crossing it" {
+  exact = [0; 6]
+  tab = finish_too_high([exact, exact, exact, exact, [0, 0, 0, -50, 0, 0]])
+  expect text_of(tab, "li:last-child :is(h3, .error)") == "Shades | 8.3 ± 8.4"
+  expect text_of(tab, "h1") == "It’s too close to call."
+
+  strike(tab, "Aligned bars at 55%: you guessed 55%")
+  expect text_of(tab, ".struck") == "55 exact"
+  expect tab.name_of(css(".struck")) == "Aligned bars at 55%: you guessed 55%, struck out"
+  expect tab.texts(css(".error")) == List.filled(5, "0.0 ± 0.0")
+  expect text_of(tab, "h1") == "Nothing fools you."
+}
+
+test "the redrawing follows the form with the most error, until she chooses one" {
+  selected = "[role=tab][aria-selected=true]"
+  tab = finish_with_the_slip()
+  expect text_of(tab, selected) == "Aligned bars"
+  strike(tab, the_slip)
+  expect text_of(tab, selected) == "Shades"
+
+  tab.click(role(:tab, "Pie slices"))
+  count_again(tab, the_slip)
+  expect text_of(tab, selected) == "Pie slices"
+  expect text_of(tab, ".explanation h3") == "With pie slices, no steady bend explains your misses."
+}
+
+test "the table keeps the order that she sorted it in through a strike" {
+  falling = "91% | 77% | 55% | 45% | 30% | 13%"
+  tab = finish_zigzag()
+  tab.click("Truth")
+  expect text_of(tab, "tbody b") == falling
+  strike(tab, "Shades at 91%: you guessed 79%")
+  expect text_of(tab, "tbody b") == falling and text_of(tab, ".struck") == "79 −12"
 }
 
 test "another tab follows a strike, even in a chart that it has open" {

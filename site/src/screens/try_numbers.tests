@@ -2,7 +2,8 @@ import test_tabs { BrowserTab, css, open_tab }
 import ../forms { Form }
 import ../helpers { budget, lines_for }
 import ../player {
-  enter_numbers, finish_known_game, finish_too_high, guess, saved_text, start_known_game, text_of,
+  enter_numbers, finish_known_game, finish_too_high, finish_zigzag, guess, saved_text,
+  start_known_game, text_of,
 }
 import ../ruler
 
@@ -82,6 +83,19 @@ test "a point that may group thousands is read as a decimal, with a warning that
     tab.type("Your numbers", "Rent: {number}\nFood: 432")
     expect text_of(tab, ".box [aria-live=polite]") == "" and tab.count(css(".chart")) == 5
   }
+}
+
+test "the warning comes back after a reload, and goes once the number is written with a comma" {
+  tab = open_tab("/")
+  enter_numbers(tab, "\nRent\t£ 2.500\nFood\t2.5")
+  tab.reload()
+  expect text_of(tab, ".card-aligned .percentage") == "100% | 100%"
+  expect text_of(tab, "#problem")
+    == "Line 2: 2.500 is read as a decimal. For thousands, write 2,500."
+
+  tab.type("Your numbers", "Rent: 2,500\nFood: 2.5")
+  expect text_of(tab, "#problem") == ""
+    and text_of(tab, ".card-aligned .percentage") == "100% | <1%"
 }
 
 test "text that's refused gets no warning about a point" {
@@ -253,6 +267,23 @@ test "with a ranking, the forms are in its order and seen through her eyes, what
     "You have a steady bend with shades, so the redrawing raises each share of the largest to the power 1.50.",
     "You have a steady bend with balloons, so the redrawing raises each share of the largest to the power 0.50.",
   ]
+}
+
+test "the example that the box starts with gets its percentages, fine gaps and advice" {
+  tab = finish_zigzag()
+  tab.click("Try my own numbers")
+  for form in Form.all {
+    expect text_of(tab, ".card-{form.name} .name") == "Helium | Rubber | Permit | String | Cake"
+    expect text_of(tab, ".card-{form.name} .percentage") == "100% | 63% | 60% | 15% | 7%"
+  }
+
+  expect gaps_in(tab, :aligned) == [] and gaps_in(tab, :stacked) == []
+  for form in [Form.slices, Form.balloons, Form.shades] {
+    expect gaps_in(tab, form) == [gap("Rubber", "Permit")]
+  }
+
+  expect text_of(tab, ".advice")
+    == "Use aligned bars rather than stacked bars, pie slices, balloons or shades."
 }
 
 test "any form can be redrawn, and the largest value keeps its size, unless it's a slice" {
