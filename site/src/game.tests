@@ -1,7 +1,4 @@
-import ./helpers { known_seed, played }
-
-// Each guess is its own position, so that it can be told from the others.
-fn after_guessing(count: Int) -> Game { played(5, List.filled_by(count, position => position)) }
+import ./helpers { after_guessing, known_seed }
 
 test "play stops after each set, and for good after the third" {
   expect after_guessing(29).asking() == 29
@@ -29,22 +26,6 @@ test "a guess can be changed, unless its set is finished" {
   game.answer(30, 88)
   game.answer(30, 99)
   expect game.guesses[29..] == [29, 88, 31] and game.asking() == 31
-}
-
-test "part of a set isn't scored" {
-  expect after_guessing(29).answers().is_empty()
-  expect after_guessing(75).answers().map(it => it.guess) == List.filled_by(60, at => at)
-}
-
-test "a struck guess is kept, but no guess at its ratio is counted until it's counted again" {
-  var game = after_guessing(30)
-  game.strike(7)
-  expect game.answers() == after_guessing(30).answers()
-  ratio = game.question_at(7).ratio
-  expect game.left_out_ratios() == [ratio] and game.counted_answers().size == 25
-  expect game.counted_answers() == game.answers().filter(it => it.question.ratio != ratio)
-  game.count_again(7)
-  expect game == after_guessing(30) and game.counted_answers() == game.answers()
 }
 
 test "two guesses in a whole game can be struck at a time, and a strike that's sent twice counts once" {
@@ -91,12 +72,6 @@ test "a saved game that couldn't have been played isn't read" {
 test "a game that was saved with no steps_back is read" {
   expect json.try_decode<Game>(`{"seed":5,"guesses":[0,1,2],"is_playing":true}`)
     == after_guessing(3)
-}
-
-test "a guess is a whole number from 0 to 100" {
-  for typed in ["42", " 42 ", "42%", "42 % ", "042"] { expect parse_guess(typed) == 42 }
-  expect parse_guess("0") == 0 and parse_guess("100") == 100
-  for typed in ["", "%", "101", "-1", "4.5", "half", "4 2"] { expect parse_guess(typed) is none }
 }
 
 // If this fails, games that people have saved would be scored against other charts.

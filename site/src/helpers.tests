@@ -1,6 +1,7 @@
+import ./answers { Answer }
 import ./deck { Question }
 import ./forms { Form }
-import ./game { Answer, Game, Guess }
+import ./game { Game, Guess }
 import ./ranking { Standing }
 import ./score { Score }
 
@@ -28,6 +29,9 @@ pub fn played(seed: u32, guesses: [Int], struck: [Int] = []) -> Game {
   for position in struck { game.strike(position) }
   game
 }
+
+// Each guess is its own position, so that it can be told from the others.
+pub fn after_guessing(count: Int) -> Game { played(5, List.filled_by(count, position => position)) }
 
 // Guesses for a game in which it doesn't matter what was guessed.
 pub fn fifties(count: Int) -> List<Int> { List.filled(count, 50) }

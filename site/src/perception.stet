@@ -1,8 +1,8 @@
 // Models how the player sees a form, by Stevens's power law: a value that's a share `s` of the
 // largest looks like `s` to some power. A power below 1 swells small values, and one above 1
 // shrinks them.
+import ./answers { Answer }
 import ./deck { Ratio }
-import ./game { Answer }
 import ./ledger { Ledger }
 
 // Powers from 0.2 to 4 are tried, a hundredth at a time.

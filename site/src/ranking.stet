@@ -1,7 +1,8 @@
 // Puts the forms in order of error. Forms that can't be told apart share a place.
+import ./answers { Answer, counted_answers }
 import ./deck
 import ./forms { Form }
-import ./game { Answer, Game }
+import ./game { Game }
 import ./score { Score, exact_gap_exceeds, is_far_ahead, is_score_of, misses_in }
 
 pub data Standing { place: Int, score: Score }
@@ -102,12 +103,12 @@ pub fn of_answers(answers: [Answer]) -> List<Standing> {
   standings
 }
 
-// The results screen ranks `game.counted_answers()`. An error of zero there, which it calls exact,
+// The results screen ranks `counted_answers(game)`. An error of zero there, which it calls exact,
 // is never a small one that was rounded away.
 pub proof fn only_exact_guesses_score_zero(game: Game) {
   require game.finished_sets() > 0
 
-  spec answers = game.counted_answers()
+  spec answers = counted_answers(game)
   claim every standing in of_answers(answers) {
     (standing.score.error == 0) == (misses_in(standing.score.form, answers).sum() == 0)
   }

@@ -60,7 +60,7 @@ test "forms that were given the same guesses have the same score, whatever is st
   var game = played(seed, deck.deal_sets(seed, sets).map(it => Int(guess_by_ratio[it.ratio])))
   for position in strikes {
     game.strike(position % (30 * sets))
-    standings = of_answers(game.counted_answers())
+    standings = of_answers(counted_answers(game))
     first = standings[0].score
     expect standings.all(it => it.place == 1 and it.score == Score { ..first, form: it.score.form })
   }

@@ -1,7 +1,7 @@
 // Sums up how well one form was read. Scores are in tenths of a percentage point, as the page
 // shows them, so the ranking compares the very numbers that the player sees.
+import ./answers { Answer }
 import ./forms { Form }
-import ./game { Answer }
 
 // How many points off a guess was, in either direction.
 pub type Miss = Int where 0 <= it <= 100

@@ -2,7 +2,8 @@
 import storage
 import widgets/dialog
 import widgets/toasts
-import ./game { AlreadyGone, Game, Position, TooManyStrikes, parse_guess }
+import ./game { AlreadyGone, Game, Position, TooManyStrikes }
+import ./typed_guess { parse_guess }
 
 pub const no_strike_left = "You can strike out at most two guesses."
 

@@ -1,5 +1,5 @@
 // Plots one form's guesses against the truth, with the curve that was fitted to them.
-import ../game { Answer }
+import ../answers { Answer }
 import ../perception { Eye }
 
 // Both axes run from 0 to 100, at this many units to a point. Up is negative in SVG.

@@ -1,9 +1,9 @@
 // Redraws one of the player's charts as she seems to see it.
 import widgets/tabs
+import ../answers { Answer }
 import ../charts/chart { Chart }
 import ../charts/picture { Picture }
 import ../forms { Form }
-import ../game { Answer }
 import ../perception { Eye }
 import ../session
 import ./curve { Curve }

@@ -1,5 +1,6 @@
 import icons { Icon }
 import widgets/toasts
+import ../answers { answers_of, counted_answers, left_out_ratios }
 import ../deck { set_size }
 import ../own_numbers
 import ../ranking
@@ -10,8 +11,8 @@ import ./league { League }
 import ./review { Review }
 
 pub view Results() {
-  live answers = session.current.answers()
-  live counted = session.current.counted_answers()
+  live answers = answers_of(session.current)
+  live counted = counted_answers(session.current)
   live standings = ranking.of_answers(@counted)
   live strike_count = session.current.struck.size
 
@@ -24,7 +25,7 @@ pub view Results() {
         <p>
           <span class="slips">{note}</span>
           " "
-          <span>{verdict.left_out_note(session.current.left_out_ratios())}</span>
+          <span>{verdict.left_out_note(left_out_ratios(session.current))}</span>
         </p>
       }
       <Actions postcard={verdict.postcard(@standings, @counted.size, @strike_count)}/>

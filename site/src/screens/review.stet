@@ -2,11 +2,12 @@
 import fields
 import extra/data_table
 import widgets/dialog
+import ../answers { Answer }
 import ../charts/chart { Chart }
 import ../charts/picture { Picture }
 import ../deck { Question, Ratio }
 import ../forms { Form }
-import ../game { Answer, Position }
+import ../game { Position }
 import ../session
 
 // A miss of this many points gets the deepest tint.

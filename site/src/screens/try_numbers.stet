@@ -1,10 +1,10 @@
 // "Try my own numbers": a box to type them in, and what they look like in each form.
 import icons { Icon }
 import ../advice
+import ../answers { Answer, counted_answers }
 import ../charts/own_chart { OwnChart }
 import ../deck { set_size }
 import ../forms { Form }
-import ../game { Answer }
 import ../gaps
 import ../numbers { Numbers, Refusal }
 import ../own_numbers
@@ -69,7 +69,7 @@ view NumbersBox(reading: Reading) {
 view Charts(numbers: Numbers) {
   <div class="charts">
     if session.current.finished_sets() > 0 {
-      <Ranked numbers={numbers} answers={session.current.counted_answers()}/>
+      <Ranked numbers={numbers} answers={counted_answers(session.current)}/>
     } else {
       <Invitation/>
       for form in Form.all {
