@@ -14,8 +14,8 @@ view Page() {
       <TryNumbers/>
     } else if session.current.asking() is some(position) {
       <Quiz position={position}/>
-    } else if session.current.finished_sets() > 0 {
-      <Results/>
+    } else if session.findings is some(findings) {
+      <Results findings={findings}/>
     } else {
       <Welcome/>
     }

@@ -103,7 +103,7 @@ pub fn of_answers(answers: [Answer]) -> List<Standing> {
   standings
 }
 
-// The results screen ranks `counted_answers(game)`. An error of zero there, which it calls exact,
+// `findings_of` ranks the answers that count. An error of zero there, which the page calls exact,
 // is never a small one that was rounded away.
 pub proof fn only_exact_guesses_score_zero(game: Game) {
   require game.finished_sets() > 0

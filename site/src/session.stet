@@ -2,6 +2,7 @@
 import storage
 import widgets/dialog
 import widgets/toasts
+import ./findings { findings_of }
 import ./game { AlreadyGone, Game, Position, TooManyStrikes }
 import ./typed_guess { parse_guess }
 
@@ -22,6 +23,7 @@ task remove_old_save {
 }
 
 pub live current = @saved.value
+pub live findings = findings_of(@current)
 
 // Until the player types or slides, the field shows any guess that the chart already has.
 var draft: Text? = none

@@ -3,23 +3,26 @@ import widgets/tabs
 import ../answers { Answer }
 import ../charts/chart { Chart }
 import ../charts/picture { Picture }
+import ../findings { Findings, Sight }
 import ../forms { Form }
 import ../perception { Eye }
 import ../session
 import ./curve { Curve }
 import ./league { FormIcon }
 
-// `forms` go from the least error to the most, and the last is shown first.
-pub view Eyes(answers: List<Answer>, forms: List<Form>) {
+// The tabs are in the ranking's order. Until one is chosen, the form with the most error is shown.
+pub view Eyes(findings: Findings) {
   var chosen: Form? = none
-  live shown = @chosen else forms[forms.size - 1]
+  live forms = findings.standings.map(it => it.score.form)
+  live shown = @chosen else @forms[@forms.size - 1]
+  live sight = findings.sight_of(@shown)
 
   <section class="paper" aria-labelledby="eyes">
     <h2 id="eyes">"Through your eyes"</h2>
     <tabs.Tabs
       id="forms"
       aria-label="Form to redraw"
-      items={forms}
+      items={@forms}
       selected={@shown}
       on.select={@chosen = value}
     >
@@ -29,20 +32,19 @@ pub view Eyes(answers: List<Answer>, forms: List<Form>) {
       }
     </tabs.Tabs>
     <tabs.Panel id="forms">
-      <Perceived answers={answers.filter(answer => answer.question.form == @shown)}/>
+      <Perceived sight={@sight}/>
     </tabs.Panel>
   </section>
 }
 
-view Perceived(answers: List<Answer>) {
-  live eye = perception.fit(answers)
-
-  example = @eye.best_example(answers) else return
+view Perceived(sight: Sight) {
+  (eye, answers) = (sight.eye, sight.answers)
+  example = eye.best_example(answers) else return
 
   <div class="perceived">
-    <BeforeAndAfter eye={@eye} example={example}/>
-    <Curve eye={@eye} answers={answers}/>
-    <Explanation eye={@eye} example={example} count={answers.size}/>
+    <BeforeAndAfter eye={eye} example={example}/>
+    <Curve eye={eye} answers={answers}/>
+    <Explanation eye={eye} example={example} count={answers.size}/>
   </div>
 }
 

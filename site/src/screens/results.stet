@@ -1,26 +1,24 @@
 import icons { Icon }
 import widgets/toasts
-import ../answers { answers_of, counted_answers, left_out_ratios }
+import ../answers { answers_of, left_out_ratios }
 import ../deck { set_size }
+import ../findings { Findings }
 import ../own_numbers
-import ../ranking
 import ../session
 import ../verdict
 import ./eyes { Eyes }
 import ./league { League }
 import ./review { Review }
 
-pub view Results() {
+pub view Results(findings: Findings) {
   live answers = answers_of(session.current)
-  live counted = counted_answers(session.current)
-  live standings = ranking.of_answers(@counted)
   live strike_count = session.current.struck.size
 
   <main class="results">
     <header>
       <p class="eyebrow">"Which chart fools you? After {@answers.size} charts:"</p>
-      <h1 tabindex="-1" autofocus>{verdict.headline(@standings)}</h1>
-      <p class="lead">{verdict.summary(@standings)}</p>
+      <h1 tabindex="-1" autofocus>{verdict.headline(findings.standings)}</h1>
+      <p class="lead">{verdict.summary(findings.standings)}</p>
       if verdict.slips_note(@strike_count) is some(note) {
         <p>
           <span class="slips">{note}</span>
@@ -28,10 +26,12 @@ pub view Results() {
           <span>{verdict.left_out_note(left_out_ratios(session.current))}</span>
         </p>
       }
-      <Actions postcard={verdict.postcard(@standings, @counted.size, @strike_count)}/>
+      <Actions
+        postcard={verdict.postcard(findings.standings, findings.counted.size, @strike_count)}
+      />
     </header>
-    <League standings={@standings}/>
-    <Eyes answers={@counted} forms={@standings.map(it => it.score.form)}/>
+    <League standings={findings.standings}/>
+    <Eyes findings={findings}/>
     // A chart that's open closes if another tab replaces its game.
     <Review key={session.current.seed} answers={@answers}/>
     <footer>

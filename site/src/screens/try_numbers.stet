@@ -1,16 +1,14 @@
 // "Try my own numbers": a box to type them in, and what they look like in each form.
 import icons { Icon }
 import ../advice
-import ../answers { Answer, counted_answers }
 import ../charts/own_chart { OwnChart }
 import ../deck { set_size }
+import ../findings { Findings }
 import ../forms { Form }
 import ../gaps
 import ../numbers { Numbers, Refusal }
 import ../own_numbers
-import ../perception
 import ../portions
-import ../ranking
 import ../session
 import ../verdict { tenths }
 import ./league { FormIcon }
@@ -68,8 +66,8 @@ view NumbersBox(reading: Reading) {
 
 view Charts(numbers: Numbers) {
   <div class="charts">
-    if session.current.finished_sets() > 0 {
-      <Ranked numbers={numbers} answers={counted_answers(session.current)}/>
+    if session.findings is some(findings) {
+      <Ranked numbers={numbers} findings={findings}/>
     } else {
       <Invitation/>
       for form in Form.all {
@@ -100,20 +98,20 @@ view Invitation() {
   </div>
 }
 
-view Ranked(numbers: Numbers, answers: List<Answer>) {
-  live standings = ranking.of_answers(answers)
+view Ranked(numbers: Numbers, findings: Findings) {
+  standings = findings.standings
 
-  <p class="banner advice" role="status">{advice.in_words(@standings, numbers)}</p>
-  for standing in @standings key standing.score.form {
+  <p class="banner advice" role="status">{advice.in_words(standings, numbers)}</p>
+  for standing in standings key standing.score.form {
     score = standing.score
     <Card form={score.form}>
       <p class="standing">
         "Place "
-        <b class="place">{verdict.place(@standings, standing)}</b>
+        <b class="place">{verdict.place(standings, standing)}</b>
         ", with an average miss of "
         <b class="error">"{tenths(score.error)} ± {tenths(score.scatter)}"</b> " points"
       </p>
-      <DrawnAndSeen form={score.form} numbers={numbers} answers={answers}/>
+      <DrawnAndSeen form={score.form} numbers={numbers} findings={findings}/>
       for gap in gaps.fine_gaps(numbers, score.error) key gap.larger.name {
         <p class="gap">
           "The gap between " <bdi>{gap.larger.name}</bdi> " and " <bdi>{gap.smaller.name}</bdi>
@@ -124,8 +122,8 @@ view Ranked(numbers: Numbers, answers: List<Answer>) {
   }
 }
 
-view DrawnAndSeen(form: Form, numbers: Numbers, answers: List<Answer>) {
-  live eye = perception.fit(answers.filter(answer => answer.question.form == form))
+view DrawnAndSeen(form: Form, numbers: Numbers, findings: Findings) {
+  live eye = findings.sight_of(form).eye
   live drawn = portions.of_numbers(numbers)
 
   if @eye.has_steady_bend() {
