@@ -34,10 +34,10 @@ fn advise(standings: [Standing], numbers: Numbers) -> Advice {
     }
   }
 
-  form = standings.first_where(a => standings.any(b => a.clearly_beats(b))) else standings[0]
+  form = ranking.leader(standings) else standings[0]
   Advice {
     form,
-    rather_than: standings.filter(other => form.clearly_beats(other)),
+    rather_than: ranking.clearly_behind(standings, form),
     needs_figures: not gaps.fine_gaps(numbers, form.score.error).is_empty(),
   }
 }

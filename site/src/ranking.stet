@@ -22,6 +22,21 @@ pub fn Standing.clearly_beats(self, other: Standing) -> Bool {
   other.score.error - @score.error > 2 * (@score.scatter + other.score.scatter)
 }
 
+// The forms that this one is clearly ahead of, in the ranking's order.
+pub fn clearly_behind(standings: [Standing], standing: Standing) -> List<Standing> {
+  claim result == standings.filter(other => is_clearly_ahead(standing, other))
+
+  standings.filter(other => standing.clearly_beats(other))
+}
+
+// The first form that's clearly ahead of any. It needn't be the first in the ranking, which may be
+// too scattered to be told from the others.
+pub fn leader(standings: [Standing]) -> Standing? {
+  claim result == standings.first_where(a => any b in standings { is_clearly_ahead(a, b) })
+
+  standings.first_where(a => standings.any(b => a.clearly_beats(b)))
+}
+
 // Nobody is steered toward a form that she read worse, or whose whisker touches the other's.
 pub proof fn clearly_ahead_exceeds_scatter(standings: [Standing]) {
   require is_ranking(standings)

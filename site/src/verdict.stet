@@ -29,18 +29,9 @@ fn finding(standings: [Standing]) -> Finding {
   [best, .., worst] = standings else panic("there's nothing to compare")
   if worst.score.error == 0 { return :flawless }
   if worst.place == 1 {
-    // The two ends may be too scattered to tell apart, when forms between them aren't.
-    for at, better in standings {
-      invariant every a in standings[..at] {
-        every b in standings { not is_clearly_ahead(a, b) }
-      }
-
-      if standings.last_where(other => better.clearly_beats(other)) is some(worse) {
-        return :reads_better(better, worse)
-      }
-    }
-
-    return :too_close
+    better = ranking.leader(standings) else return :too_close
+    worse = ranking.clearly_behind(standings, better).last() else panic("it leads no form")
+    return :reads_better(better, worse)
   }
 
   last = sharing(standings, worst.place)
@@ -115,7 +106,7 @@ pub fn comparison(standings: [Standing], standing: Standing) -> Text? {
       }
   }
 
-  beaten = standings.filter(other => standing.clearly_beats(other))
+  beaten = ranking.clearly_behind(standings, standing)
   if beaten.is_empty() { return none }
   if beaten.size == standings.size - 1 { return "Clearly ahead of all the rest" }
   "Clearly ahead of {in_prose(beaten)}"
