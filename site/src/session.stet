@@ -4,9 +4,8 @@ import widgets/dialog
 import widgets/toasts
 import ./findings { findings_of }
 import ./game { AlreadyGone, Game, Position, TooManyStrikes }
+import ./slip_notes
 import ./typed_guess { parse_guess }
-
-pub const no_strike_left = "You can strike out at most two guesses."
 
 // Earlier releases saved the game in `:local`, where a killed browser loses a minute of writes.
 live old_save = storage.slot("game", Game(0), on.outside_change: @draft = none)
@@ -80,7 +79,7 @@ pub fn go_back() {
 pub fn strike(position: Position) {
   seed = @current.seed
   @saved.change(game => if game.seed == seed { game.strike(position) }) catch TooManyStrikes(_) {
-    toasts.show(no_strike_left)
+    toasts.show(slip_notes.no_strike_left)
   }
 }
 

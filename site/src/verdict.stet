@@ -1,6 +1,7 @@
 // Puts a ranking into words. They never set two forms apart unless one is clearly ahead.
-import ./deck { Ratio }
 import ./ranking { Standing, is_clearly_ahead, is_ranking }
+import ./score { Score }
+import ./slip_notes
 
 // What the headline says, before it's worded.
 type Finding =
@@ -74,7 +75,7 @@ spec fn is_some_of(named: [Standing], standings: [Standing]) -> Bool {
 
 pub fn summary(standings: [Standing]) -> Text {
   [best, .., worst] = standings else panic("there's nothing to compare")
-  (least, most) = (tenths(best.score.error), tenths(worst.score.error))
+  (least, most) = (error_text(best.score), error_text(worst.score))
   if worst.score.error == 0 { return "Every guess was exact. Put the ruler down." }
   if least == most {
     return "You missed by {least} points on average, whatever the form."
@@ -112,30 +113,28 @@ pub fn comparison(standings: [Standing], standing: Standing) -> Text? {
   "Clearly ahead of {in_prose(beaten)}"
 }
 
-pub fn slips_note(strike_count: Int) -> Text? {
-  if strike_count == 0 { return none }
-  "{strike_count.with_noun("guess struck out as a slip", "guesses struck out as slips")}."
-}
-
-pub fn left_out_note(ratios: [Ratio]) -> Text {
-  "The charts at {ratios.map(ratio => "{ratio}%").join(" and ")} are left out of all five forms."
-}
-
 // The ranking as plain text, to send to a friend.
 pub fn postcard(standings: [Standing], chart_count: Int, strike_count: Int) -> Text {
   var lines = standings.map(standing => postcard_line(standings, standing))
-  if slips_note(strike_count) is some(note) { lines.push(note) }
+  if slip_notes.struck(strike_count) is some(note) { lines.push(note) }
   "Which chart fools me? My average miss in points, over {chart_count} charts:\n{lines.join("\n")}"
 }
 
 fn postcard_line(standings: [Standing], standing: Standing) -> Text {
   score = standing.score
-  figures = "{place(standings, standing)}. {score.form.title}: {tenths(score.error)} ± {tenths(score.scatter)}"
+  figures = "{place(standings, standing)}. {score.form.title}: {score_text(score)}"
   words = comparison(standings, standing) else return figures
   "{figures} ({words.lower_ascii()})"
 }
 
-pub fn tenths(count: Size) -> Text { "{count / 10}.{count % 10}" }
+// A score reads "4.0 ± 0.9". The ranking shows its two parts in different type.
+pub fn score_text(score: Score) -> Text { "{error_text(score)} {scatter_text(score)}" }
+
+pub fn error_text(score: Score) -> Text { tenths(score.error) }
+
+pub fn scatter_text(score: Score) -> Text { "± {tenths(score.scatter)}" }
+
+fn tenths(count: Size) -> Text { "{count / 10}.{count % 10}" }
 
 fn sharing(standings: [Standing], shared_place: Int) -> List<Standing> {
   standings.filter(other => other.place == shared_place)

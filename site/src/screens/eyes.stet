@@ -8,7 +8,7 @@ import ../forms { Form }
 import ../perception { Eye }
 import ../session
 import ./curve { Curve }
-import ./league { FormIcon }
+import ./form_icon { FormIcon }
 
 // The tabs are in the ranking's order. Until one is chosen, the form with the most error is shown.
 pub view Eyes(findings: Findings) {

@@ -1,9 +1,8 @@
 // The ranking, with a bar for each form's error and a whisker for its scatter.
-import icons { Icon }
-import ../forms { Form }
 import ../ranking { Standing }
 import ../score { Score }
-import ../verdict { tenths }
+import ../verdict
+import ./form_icon { FormIcon }
 
 const axis_steps = 5
 const points_per_step = [1, 2, 5, 10, 20, 50]
@@ -24,8 +23,8 @@ pub view League(standings: List<Standing>) {
           </div>
           <ErrorBar score={standing.score} axis_end={@axis_end}/>
           <p class="error">
-            <b>{tenths(standing.score.error)}</b>
-            " ± {tenths(standing.score.scatter)}"
+            <b>{verdict.error_text(standing.score)}</b>
+            " {verdict.scatter_text(standing.score)}"
           </p>
         </li>
       }
@@ -83,13 +82,3 @@ view Axis(end: Int) {
 }
 
 fn percent(part: Int, whole: Int) -> F64 { 100.0 * F64(part) / F64(whole) }
-
-pub view FormIcon(form: Form) {
-  match form {
-    :aligned => <Icon name={icons.chart_no_axes_column}/>
-    :stacked => <Icon name={icons.chart_column_stacked}/>
-    :slices => <Icon name={icons.chart_pie}/>
-    :balloons => <Icon name={icons.balloon}/>
-    :shades => <Icon name={icons.contrast}/>
-  }
-}

@@ -5,6 +5,7 @@ import ../deck { set_size }
 import ../findings { Findings }
 import ../own_numbers
 import ../session
+import ../slip_notes
 import ../verdict
 import ./eyes { Eyes }
 import ./league { League }
@@ -19,11 +20,11 @@ pub view Results(findings: Findings) {
       <p class="eyebrow">"Which chart fools you? After {@answers.size} charts:"</p>
       <h1 tabindex="-1" autofocus>{verdict.headline(findings.standings)}</h1>
       <p class="lead">{verdict.summary(findings.standings)}</p>
-      if verdict.slips_note(@strike_count) is some(note) {
+      if slip_notes.struck(@strike_count) is some(note) {
         <p>
           <span class="slips">{note}</span>
           " "
-          <span>{verdict.left_out_note(left_out_ratios(session.current))}</span>
+          <span>{slip_notes.left_out(left_out_ratios(session.current))}</span>
         </p>
       }
       <Actions

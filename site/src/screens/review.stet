@@ -9,6 +9,7 @@ import ../deck { Question, Ratio }
 import ../forms { Form }
 import ../game { Position }
 import ../session
+import ../slip_notes
 
 // A miss of this many points gets the deepest tint.
 const glaring_miss = 25
@@ -120,6 +121,6 @@ view StrikeOffer(position: Position, on.done) {
       "Strike out as a slip"
     </button>
   } else {
-    <p class="muted">{session.no_strike_left}</p>
+    <p class="muted">{slip_notes.no_strike_left}</p>
   }
 }

@@ -10,8 +10,8 @@ import ../numbers { Numbers, Refusal }
 import ../own_numbers
 import ../portions
 import ../session
-import ../verdict { tenths }
-import ./league { FormIcon }
+import ../verdict
+import ./form_icon { FormIcon }
 
 type Reading = accepted(numbers: Numbers, warning: Text?) | refused(Refusal)
 
@@ -109,7 +109,7 @@ view Ranked(numbers: Numbers, findings: Findings) {
         "Place "
         <b class="place">{verdict.place(standings, standing)}</b>
         ", with an average miss of "
-        <b class="error">"{tenths(score.error)} ± {tenths(score.scatter)}"</b> " points"
+        <b class="error">{verdict.score_text(score)}</b> " points"
       </p>
       <DrawnAndSeen form={score.form} numbers={numbers} findings={findings}/>
       for gap in gaps.fine_gaps(numbers, score.error) key gap.larger.name {
