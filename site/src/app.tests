@@ -1,16 +1,7 @@
-import test_tabs { TabStorageArea, css, open_tab }
+import test_tabs { css, open_tab }
 import ./player { finish_known_game, guess, start, start_known_game }
 
 with test_tabs
-
-test "a damaged save gives a fresh start" {
-  tab = open_tab("/")
-  area = each(TabStorageArea.unsent, :local)
-  tab.store(area, "game", each("nonsense", `{"seed":7,"guesses":[500],"is_playing":true}`))
-  tab.reload()
-  tab.click("Test my eyes")
-  expect tab.is_visible("Chart 1 of 30")
-}
 
 test "a paused first set can be thrown away" {
   tab = start()

@@ -1,26 +1,13 @@
-// The page's state: the saved game, and the guess that hasn't been sent yet.
-import storage
+// The game in this tab, the guess that hasn't been sent yet, and the moves that the buttons make.
 import widgets/dialog
 import widgets/toasts
 import ./findings { findings_of }
 import ./game { AlreadyGone, Game, Position, TooManyStrikes }
+import ./save { saved_game }
 import ./slip_notes
 import ./typed_guess { parse_guess }
 
-// Earlier releases saved the game in `:local`, where a killed browser loses a minute of writes.
-live old_save = storage.slot("game", Game(0), on.outside_change: @draft = none)
-
-// The old save only stands in until there's a move to save. Copying it as the page opens could
-// overwrite a newer game, since after a kill that takes a moment to come back.
-live saved = storage.slot("game", @old_save.value, area: :unsent, on.outside_change: @draft = none)
-
-// Otherwise, guesses that were erased would stay on the device.
-task remove_old_save {
-  run while @old_save.found is not none and @saved.found is not none and not @saved.has_failed
-
-  _ = Storage.set(:local, "game", none)
-}
-
+live saved = saved_game(on.outside_change: @draft = none)
 pub live current = @saved.value
 pub live findings = findings_of(@current)
 
