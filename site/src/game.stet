@@ -45,6 +45,9 @@ pub type TooManyStrikes {}
 
 pub fn Game.new(seed: u32) -> Game { Game { seed, guesses: [], is_playing: false } }
 
+// A game is known by its seed, so it's still the same one when it has gained guesses.
+pub fn Game.is_same_as(self, other: Game) -> Bool { @seed == other.seed }
+
 pub fn Game.finished_sets(self) -> Int {
   claim result * set_size <= @guesses.size < (result + 1) * set_size
 
@@ -125,14 +128,13 @@ pub fn Game.go_back(edit self) {
 }
 
 // `asked_about` is the game as it was when the player was asked. Another tab may have played on
-// since, or erased it, or replaced it. A game is known by its seed, and an erased one has no
-// guesses.
+// since, or erased it, or replaced it. An erased game has no guesses.
 pub fn Game.erase(edit self, asked_about: Game) {
   claim succeeds == (old @seed == asked_about.seed and old @guesses.size > 0)
   claim if fails { identical(self, old self) } else { @guesses.is_empty() and not @is_playing }
   claim if succeeds { @struck.is_empty() }
 
-  if @seed != asked_about.seed or @guesses.is_empty() { fail AlreadyGone {} }
+  if not @is_same_as(asked_about) or @guesses.is_empty() { fail AlreadyGone {} }
   self = Game(0)
 }
 

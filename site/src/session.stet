@@ -48,29 +48,29 @@ pub action start_over() {
 
 pub fn pause() { @saved.change(game => game.pause()) }
 
-pub fn answer(position: Position) {
-  sent = @guess else return
-
-  // Another tab may have just started a game with other charts.
-  seed = @current.seed
-  @saved.change(game => if game.seed == seed { game.answer(position, sent) })
-  @draft = none
-}
-
 pub fn go_back() {
   @saved.change(game => game.go_back())
   @draft = none
 }
 
-// This tab may not have heard yet that another has replaced the game, or used up its strikes.
+// A move at one of this game's charts mustn't land on another game. This tab may not have heard yet
+// that its game has been replaced, and then the move is dropped.
+fn change_this_game<E>(make_move: pure fn(edit Game) fails E) fails E {
+  shown = @current
+  @saved.change(game => if game.is_same_as(shown) { make_move(edit game) })
+}
+
+pub fn answer(position: Position) {
+  sent = @guess else return
+  change_this_game(game => game.answer(position, sent))
+  @draft = none
+}
+
+// Another tab may have used up the strikes since this one made its offer.
 pub fn strike(position: Position) {
-  seed = @current.seed
-  @saved.change(game => if game.seed == seed { game.strike(position) }) catch TooManyStrikes(_) {
+  change_this_game(game => game.strike(position)) catch TooManyStrikes(_) {
     toasts.show(slip_notes.no_strike_left)
   }
 }
 
-pub fn count_again(position: Position) {
-  seed = @current.seed
-  @saved.change(game => if game.seed == seed { game.count_again(position) })
-}
+pub fn count_again(position: Position) { change_this_game(game => game.count_again(position)) }
