@@ -1,7 +1,7 @@
-import ./helpers { ranking_for }
+import ./helpers { numbers_in, ranking_for }
 
 fn advice_for(pairs: [(Int, Int)], text: Str) -> Text {
-  in_words(ranking_for(pairs), numbers.parse(text))
+  in_words(ranking_for(pairs), numbers_in(text))
 }
 
 test "the advice names all that the favored form is clearly ahead of, in the ranking's order" {

@@ -1,5 +1,6 @@
 // Finds the gaps between the player's own numbers that are too fine for her to read in a form.
-import ./numbers { Numbers, Value, is_scaled, scale_keeps_order }
+import ./numbers { Numbers, Value }
+import ./scaling { is_scaled, scale_keeps_order }
 
 pub data Gap { larger: Value, smaller: Value }
 

@@ -1,7 +1,7 @@
-import ./helpers { budget, lines_for }
+import ./helpers { budget, lines_for, numbers_in }
 
 fn gaps_in(text: Str, error: Size) -> List<Text> {
-  fine_gaps(numbers.parse(text), error).map(gap => "{gap.larger.name}-{gap.smaller.name}")
+  fine_gaps(numbers_in(text), error).map(gap => "{gap.larger.name}-{gap.smaller.name}")
 }
 
 // Wages is 4% below Rent, and Travel 5.44% below Food.

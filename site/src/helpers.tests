@@ -2,6 +2,7 @@ import ./answers { Answer }
 import ./deck { Question }
 import ./forms { Form }
 import ./game { Game, Guess }
+import ./numbers { Numbers, reading_of }
 import ./ranking { Standing }
 import ./score { Score }
 
@@ -58,6 +59,13 @@ pub const budget = """
   Stamps: 3
   Fines: 0
   """
+
+pub fn numbers_in(text: Str) -> Numbers {
+  match reading_of(text) {
+    :accepted(accepted, _) => accepted
+    :refused(refusal) => panic("{refusal.message()}")
+  }
+}
 
 // Types these thousandths as "Item 1", "Item 2" and so on.
 pub fn lines_for(amounts: [Int]) -> Text {

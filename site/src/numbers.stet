@@ -1,6 +1,9 @@
 // Reads the player's own numbers, which she types with a name and a number on each line.
 import unicode
 
+pub const min_values = 2
+pub const max_values = 8
+
 const max_name_size = 24
 
 // One character can have any number of accents, and a browser is very slow to draw thousands.
@@ -16,6 +19,7 @@ pub data Value { name: Text, amount: Thousandths }
 
 // Values that can be charted, in the order typed.
 pub type Numbers { pub readonly values: List<Value> }
+  // These are the rule's own figures, so that a slip in the constants above can't pass.
   claim 2 <= @values.size <= 8
   claim any value in @values { value.amount > 0 }
   claim has_no_repeats(@values)
@@ -31,28 +35,6 @@ pub fn Numbers.largest(self) -> Thousandths {
   claim every value in @values { value.amount <= result }
 
   @values.map(value => value.amount).max() else panic("there are no values")
-}
-
-// `b` is `a` with every number multiplied by one factor, which needn't be whole.
-pub spec fn is_scaled(a: Numbers, b: Numbers, times: Int, over: Int) -> Bool {
-  times > 0 and over > 0 and a.values.size == b.values.size and every at, value in a.values {
-    b.values[at].name == value.name and b.values[at].amount * over == value.amount * times
-  }
-}
-
-// Scaling two numbers alike doesn't change how any multiples of them compare.
-pub proof fn scale_keeps_order(
-  from: (Int, Int),
-  to: (Int, Int),
-  times: Int,
-  over: Int,
-  m: Int,
-  n: Int,
-) {
-  require times > 0 and over > 0
-  require to.0 * over == from.0 * times and to.1 * over == from.1 * times
-  claim (m * from.0 < n * from.1) == (m * to.0 < n * to.1)
-  claim (m * from.0 > n * from.1) == (m * to.0 > n * to.1)
 }
 
 pub table Flaw      | reason: Str {
@@ -75,54 +57,48 @@ pub type Refusal = bad_line(line: Int, flaw: Flaw) | too_few | too_many(count: I
 pub fn Refusal.message(self) -> Text {
   match self {
     :bad_line(line, flaw) => "Line {line}: {flaw.reason}"
-    :too_few => "Give at least 2 values, each on its own line."
-    :too_many(count) => "Give at most 8 values. There are {count.with_commas()} here."
+    :too_few => "Give at least {min_values} values, each on its own line."
+    :too_many(count) => "Give at most {max_values} values. There are {count.with_commas()} here."
     :all_zero => "At least one number has to be above zero."
   }
 }
 
-pub fn parse(text: Str) -> Numbers {
-  var values = List<Value>(), names = Set<Text>()
+// Text is either charted or refused, and only charts can come with a warning.
+pub type Reading = accepted(numbers: Numbers, warning: Text?) | refused(Refusal)
+
+pub fn reading_of(text: Str) -> Reading {
+  var values = List<Value>(), names = Set<Text>(), warning: Text? = none
   for at, line in text.lines() {
     invariant has_no_repeats(values) and every earlier in values { names.has(earlier.name) }
 
     if unicode.trim(line).is_empty() { continue }
-    value = parse_line(line) catch flaw { fail Refusal.bad_line(at + 1, flaw) }
-    if names.has(value.name) { fail Refusal.bad_line(at + 1, :repeated_name) }
-    names.add(value.name)
-    values.push(value)
+    (name, number) = parse_line(line) catch flaw { return :refused(:bad_line(at + 1, flaw)) }
+    if names.has(name) { return :refused(:bad_line(at + 1, :repeated_name)) }
+    if warning is none and number.could_be_thousands() { warning = point_warning(at + 1, number) }
+    names.add(name)
+    values.push(Value { name, amount: number.amount })
   }
 
-  if values.size < 2 { fail Refusal.too_few }
-  if values.size > 8 { fail Refusal.too_many(values.size) }
-  if values.all(value => value.amount == 0) { fail Refusal.all_zero }
-  Numbers { values }
+  if values.size < min_values { return :refused(:too_few) }
+  if values.size > max_values { return :refused(:too_many(values.size)) }
+  if values.all(value => value.amount == 0) { return :refused(:all_zero) }
+  :accepted(Numbers { values }, warning)
 }
+
+// A number that has been read, with what was typed before and after its point.
+data Number { amount: Thousandths, whole: Str, decimals: Str }
 
 // In much of the world "1.200" is twelve hundred, and the text can't settle which was meant.
-pub fn point_warning(text: Str) -> Text? {
-  for at, line in text.lines() {
-    (_, number) = name_and_number(line) else continue
-    figures = without_unit(number)
-    if could_be_thousands(figures) {
-      return "Line {at + 1}: {figures} is read as a decimal. For thousands, write {figures.replace(".", ",")}."
-    }
-  }
+fn Number.could_be_thousands(self) -> Bool { is_first_group(@whole) and @decimals.size == 3 }
 
-  none
+fn point_warning(line: Int, number: Number) -> Text {
+  (whole, decimals) = (number.whole, number.decimals)
+  "Line {line}: {whole}.{decimals} is read as a decimal. For thousands, write {whole},{decimals}."
 }
 
-fn could_be_thousands(figures: Str) -> Bool {
-  (whole, some(decimals)) = figures.cut('.') else return false
-  1 <= whole.size <= 3
-    and not whole.starts_with("0")
-    and decimals.size == 3
-    and (whole + decimals).bytes.all(c => c.is_digit())
-}
-
-fn parse_line(line: Str) -> Value {
+fn parse_line(line: Str) -> (Text, Number) {
   (name, number) = name_and_number(line) else fail Flaw.no_divider
-  Value { name: parse_name(name), amount: parse_number(number) }
+  (parse_name(name), parse_number(number))
 }
 
 fn name_and_number(line: Str) -> (Str, Str)? {
@@ -142,7 +118,7 @@ fn parse_name(typed: Str) -> Text {
   unicode.nfc(typed)
 }
 
-fn parse_number(typed: Str) -> Thousandths {
+fn parse_number(typed: Str) -> Number {
   figures = without_unit(typed)
   if figures.is_empty() { fail Flaw.no_number }
   if figures.starts_with("-") or figures.starts_with("−") { fail Flaw.negative }
@@ -156,7 +132,8 @@ fn parse_number(typed: Str) -> Thousandths {
 
   // These are all digits, so only their size can stop them from being read.
   thousandths = digits + "0".repeat(max_decimals - decimals.size)
-  Thousandths.of(thousandths.to_int() else fail Flaw.too_large) else fail Flaw.too_large
+  amount = Thousandths.of(thousandths.to_int() else fail Flaw.too_large) else fail Flaw.too_large
+  Number { amount, whole, decimals }
 }
 
 fn without_unit(typed: Str) -> Str {
@@ -164,10 +141,11 @@ fn without_unit(typed: Str) -> Str {
   trim_spaces(typed.trim_prefix(currency).trim_suffix("%"))
 }
 
-// Whoever writes "0,125" means an eighth, so that isn't read as 125.
 fn groups_thousands(whole: Str) -> Bool {
   groups = whole.split(',').list()
-  1 <= groups[0].size <= 3
-    and not whole.starts_with("0")
-    and groups[1..].all(group => group.size == 3)
+  is_first_group(groups[0]) and groups[1..].all(group => group.size == 3)
 }
+
+// Whether these digits could be the thousands of a grouped number. Whoever writes "0,125" or
+// "0.125" means an eighth, and not 125.
+fn is_first_group(digits: Str) -> Bool { 1 <= digits.size <= 3 and not digits.starts_with("0") }

@@ -1,13 +1,19 @@
-import ./helpers { budget }
+import ./helpers { budget, numbers_in }
 
 fn pairs_in(text: Str) -> List<(Text, Int)> {
-  parse(text).values.map(value => (value.name, Int(value.amount)))
+  numbers_in(text).values.map(value => (value.name, Int(value.amount)))
 }
 
 fn refusal_of(text: Str) -> Refusal? {
-  _ = parse(text) catch refusal { return refusal }
-  none
+  if reading_of(text) is :refused(refusal) { refusal } else { none }
 }
+
+fn warning_for(text: Str) -> Text? {
+  :accepted(_, warning) = reading_of(text) else panic("it's refused")
+  warning
+}
+
+fn amount_of(typed: Str) -> Thousandths { parse_number(typed).amount }
 
 fn good_lines(count: Int) -> Text {
   List.filled_by(count, at => "Item {at}: {at + 1}").join("\n")
@@ -30,7 +36,7 @@ test "a line is divided by its last tab or colon, and spaces and blank lines are
     == [("Fish  cakes", 1000), ("Tea:", 2000)]
 }
 
-test parse_number {
+test amount_of {
   "0"                     => 0
   "0.001"                 => 1
   "999,999,999,999.999"   => 999_999_999_999_999
@@ -80,7 +86,7 @@ test "nothing else is taken for a number" {
 test "a point is only doubted after one to three digits that don't start with 0, and before three" {
   for number in ["1.200", "12.345", "999.999", "100.000"] {
     for typed in [number, "€{number}", "$ {number}", "{number} %", "\u{a0}£{number}\r"] {
-      expect point_warning("A: 5\n\n \t\n1.000:00\t{typed}\nC: 3.142")
+      expect warning_for("A: 5\n\n \t\n1.000:00\t{typed}\nC: 3.142")
         == "Line 4: {number} is read as a decimal. For thousands, write {number.replace(".", ",")}."
     }
   }
@@ -88,7 +94,7 @@ test "a point is only doubted after one to three digits that don't start with 0,
   for number in [
     "1,200", "1200", "1.", "1.2", "1.20", ".125", "0.125", "01.200", "1200.500", "1,200.500",
   ] {
-    expect point_warning("1.200: {number}\nB: 5") is none
+    expect warning_for("1.200: {number}\nB: 5") is none
   }
 }
 
@@ -133,7 +139,7 @@ test "however a name's characters are piled up, it's taken just if it has at mos
 
 test "it takes 2 to 8 values, of which one is above zero" {
   for count in 0..=1 { expect refusal_of(good_lines(count)) == Refusal.too_few }
-  for count in 2..=8 { expect parse(good_lines(count)).values.size == count }
+  for count in 2..=8 { expect numbers_in(good_lines(count)).values.size == count }
   expect refusal_of(good_lines(9)) == Refusal.too_many(9)
   expect refusal_of("A: 0\nB: 0.000") == Refusal.all_zero
   expect refusal_of("A: 0\nB: 0.001") is none

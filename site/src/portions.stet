@@ -1,5 +1,6 @@
 // Turns the player's own numbers into shares of the largest, which is all that her charts show.
-import ./numbers { Numbers, Value, is_scaled, scale_keeps_order }
+import ./numbers { Numbers, Value }
+import ./scaling { is_scaled, scale_keeps_order }
 
 // The share of the largest value. It's large so that rounding can't add up round a pie.
 pub const full_share = 1_000_000

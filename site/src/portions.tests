@@ -1,8 +1,8 @@
 import big
-import ./helpers { budget, lines_for }
+import ./helpers { budget, lines_for, numbers_in }
 import ./numbers { Thousandths }
 
-fn portions_in(text: Str) -> List<Portion> { of_numbers(numbers.parse(text)) }
+fn portions_in(text: Str) -> List<Portion> { of_numbers(numbers_in(text)) }
 
 fn labels(portions: [Portion]) -> Text { portions.map(it => it.percentage.label()).join(" ") }
 
@@ -19,7 +19,7 @@ test "halves round up, and only zero shows 0%" {
   expect labels(portions_in("Big: 999,999,999,999.999\nSmall: 0.001")) == "100% <1%"
 }
 
-fn bent_labels(text: Str, power: F64) -> Text { labels(bent(numbers.parse(text), power)) }
+fn bent_labels(text: Str, power: F64) -> Text { labels(bent(numbers_in(text), power)) }
 
 test "a bend starts from the exact share, and never takes a value to 0% or from it" {
   expect bent_labels(budget, 1.5) == "100% 22% 94% 20% <1% 0%"
@@ -61,7 +61,7 @@ test "a bend agrees with exact arithmetic" (
   hundredths: Hundredths,
 ) {
   (amount, largest) = (min(a, b), max(max(a, b), 1))
-  portion = bent(numbers.parse(lines_for([amount, largest])), F64(hundredths) / 100.0)[0]
+  portion = bent(numbers_in(lines_for([amount, largest])), F64(hundredths) / 100.0)[0]
   percent = if portion.percentage is :whole(whole) { whole } else { 0 }
   expect (portion.percentage == :whole(0)) == (amount == 0)
   expect bends_to(amount, largest, hundredths, 2 * percent - 1, 200)
@@ -76,8 +76,8 @@ test "multiplying the numbers by one factor changes no portion, bent or not" (
   hundredths: Hundredths,
 ) {
   amounts = others.map(it => Int(it)) + [7]
-  first = numbers.parse(lines_for(amounts.map(it => it * (Int(factors.0) + 1))))
-  second = numbers.parse(lines_for(amounts.map(it => it * (Int(factors.1) + 1))))
+  first = numbers_in(lines_for(amounts.map(it => it * (Int(factors.0) + 1))))
+  second = numbers_in(lines_for(amounts.map(it => it * (Int(factors.1) + 1))))
   expect of_numbers(first) == of_numbers(second)
   expect bent(first, F64(hundredths) / 100.0) == bent(second, F64(hundredths) / 100.0)
 }

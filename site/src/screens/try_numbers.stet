@@ -6,19 +6,12 @@ import ../deck { set_size }
 import ../findings { Findings }
 import ../forms { Form }
 import ../gaps
-import ../numbers { Numbers, Refusal }
+import ../numbers { Numbers, Reading, max_values, min_values, reading_of }
 import ../own_numbers
 import ../portions
 import ../session
 import ../verdict
 import ./form_icon { FormIcon }
-
-type Reading = accepted(numbers: Numbers, warning: Text?) | refused(Refusal)
-
-fn reading_of(text: Str) -> Reading {
-  accepted = numbers.parse(text) catch refusal { return :refused(refusal) }
-  :accepted(accepted, numbers.point_warning(text))
-}
 
 pub view TryNumbers() {
   live reading = reading_of(own_numbers.text)
@@ -59,7 +52,7 @@ view NumbersBox(reading: Reading) {
       if reading is :accepted(_, some(warning)) { {warning} }
     </p>
     <p id="how" class="muted">
-      "Type 2 to 8 lines, each with a name, a colon and a number, or paste two columns from a spreadsheet. They stay in this browser."
+      "Type {min_values} to {max_values} lines, each with a name, a colon and a number, or paste two columns from a spreadsheet. They stay in this browser."
     </p>
   </div>
 }
