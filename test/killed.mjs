@@ -3,24 +3,16 @@
 // some kinds of storage to disk, which the simulated one can't show.
 import assert from "node:assert/strict";
 import { setTimeout as sleep } from "node:timers/promises";
-import { inChromium, newProfile, siteUrl } from "./chromium.mjs";
+import { inChromium, newProfile } from "./chromium.mjs";
+import { click, load, sendGuess, untilChart } from "./page.mjs";
 
 const words = `document.querySelector("main")?.innerText`;
 
-async function click({ run, until }, label) {
-  const button = `[...document.querySelectorAll("button:enabled")].find((it) => it.textContent.trim() === "${label}")`;
-  await until(`${button} !== undefined`);
-  await run(`${button}.click()`);
-}
-
 // Answers these charts, each with its own number.
-async function guess({ send, run, until }, first, last) {
+async function guess(tab, first, last) {
   for (let chart = first; chart <= last; chart++) {
-    await until(`document.querySelector(".count")?.textContent === "Chart ${chart} of 30"`);
-    await run(`document.querySelector("#guess").select()`);
-    await send("Input.insertText", { text: `${chart}` });
-    await until(`!document.querySelector("form .primary").disabled`);
-    await run(`document.querySelector("form .primary").click()`);
+    await untilChart(tab, chart);
+    await sendGuess(tab, chart);
   }
 }
 
@@ -33,8 +25,7 @@ async function playThroughKills(oldGame, visits) {
   for (const [leftShowing, moves] of [...visits, []]) {
     await inChromium(profile, async (tab) => {
       if (oldGame) await tab.send("Page.addScriptToEvaluateOnNewDocument", { source: `localStorage.game = '${oldGame}'` });
-      await tab.send("Page.navigate", { url: siteUrl });
-      await tab.until(`document.querySelector("main") !== null`);
+      await load(tab);
       if (left !== undefined) {
         // What the kill took comes back a moment after the page opens, and nothing else may follow it.
         await tab.until(`${words} === ${JSON.stringify(left)}`);
