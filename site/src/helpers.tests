@@ -51,6 +51,7 @@ pub fn ranking_for(pairs: [(Int, Int)]) -> List<Standing> {
   }))
 }
 
+// This is the example in README.md.
 pub const budget = """
   Rent: $1,200
   Food: 432
